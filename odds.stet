@@ -2,3 +2,7 @@
 // branch of its dice rolls.
 
 pub module
+
+import ./fraction
+
+pub type Fraction = fraction.Fraction
