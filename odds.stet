@@ -3,6 +3,20 @@
 
 pub module
 
+import ./dice
 import ./fraction
+import ./replay as replaying
 
+pub trait Dice = dice.Dice
 pub type Fraction = fraction.Fraction
+pub type Misfit = replaying.Misfit
+pub type ReplayDice = replaying.ReplayDice
+pub type WrongRolls = replaying.WrongRolls
+
+// Runs `function` once on these rolls, such as an outcome's example, and returns its outcome.
+pub fn replay<T: Owned, E>(
+  rolls: [Int],
+  function: fn(edit ReplayDice) -> T fails WrongRolls | E,
+) -> T fails WrongRolls | E {
+  replaying.replay(rolls, function)
+}
