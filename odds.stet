@@ -4,12 +4,16 @@
 pub module
 
 import ./dice
+import ./distribution
 import ./fraction
 import ./replay as replaying
 
 pub trait Dice = dice.Dice
+pub type BadTarget = distribution.BadTarget
+pub type Bounds = distribution.Bounds
 pub type Fraction = fraction.Fraction
 pub type Misfit = replaying.Misfit
+pub type Odds<T: Key + Copy + Owned> = distribution.Odds<T>
 pub type ReplayDice = replaying.ReplayDice
 pub type WrongRolls = replaying.WrongRolls
 

@@ -1,0 +1,125 @@
+// What's known about the probability of each outcome, of a function or of a target.
+import big { Nat }
+import ./fraction { Fraction, divide_exactly }
+
+// An outcome's probability is at least `low` and at most `high`.
+pub data Bounds { low: Fraction, high: Fraction }
+
+pub fn Bounds.has(self, probability: Fraction) -> Bool {
+  not probability.is_less_than(@low) and not @high.is_less_than(probability)
+}
+
+// Every probability is kept as a weight out of `whole`, so that adding them up needs no division.
+pub type Odds<T: Key + Copy + Owned> { weights: Map<T, Nat>, remainder: Nat, whole: Nat }
+  claim @whole.value() > 0
+
+  // The outcomes' probabilities and the unexplored remainder add up to exactly one.
+  claim total(@weights) + @remainder.value() == @whole.value()
+
+internal fn Odds.of_weights(
+  take weights: Map<T, Nat>,
+  take remainder: Nat,
+  take whole: Nat,
+) -> Odds<T> {
+  proved require whole.value() > 0, total(weights) + remainder.value() == whole.value()
+
+  Odds { weights, remainder, whole }
+}
+
+// Returns the outcomes that a search found, in the order it found them, or those that a target
+// lists.
+pub fn Odds.outcomes(self) -> List<T> { @weights.keys() }
+
+// Returns the probability of the sequences of rolls that weren't followed to their end.
+pub fn Odds.unexplored(self) -> Fraction {
+  claim result.is_ratio(@remainder.value(), @whole.value())
+
+  Fraction.of(@remainder, @whole)
+}
+
+// Returns true if nothing is unexplored, so that every probability is known.
+pub fn Odds.is_exact(self) -> Bool {
+  claim result == (@remainder.value() == 0)
+
+  @remainder.is_zero()
+}
+
+// Returns the bounds for any outcome, even one that was never seen. The upper bound allows for all
+// of the unexplored sequences leading to it.
+pub fn Odds.bounds(self, outcome: T) -> Bounds {
+  claim result.low.is_ratio(@weight_of(outcome), @whole.value())
+  claim result.high.is_ratio(@weight_of(outcome) + @remainder.value(), @whole.value())
+
+  weight = @weights.get(outcome) else Nat.zero()
+  low = Fraction.of(weight, @whole)
+  Bounds { low, high: if @is_exact() { low } else { Fraction.of(weight.add(@remainder), @whole) } }
+}
+
+// Returns an outcome's exact probability, or none if some sequences are unexplored.
+pub fn Odds.probability(self, outcome: T) -> Fraction? {
+  claim (result is not none) == @is_exact()
+  claim if result is some(exact) { exact.is_ratio(@weight_of(outcome), @whole.value()) }
+
+  if @is_exact() { @bounds(outcome).low } else { none }
+}
+
+// Why a target was refused. `repeated` has the position of an outcome that was listed earlier too.
+pub type BadTarget = no_weight | repeated(Size) | wrong_total(Fraction)
+
+pub BadTarget is Shown {
+  fn text(self) -> Text {
+    match self {
+      :no_weight => "the target has no possible outcome"
+      :repeated(at) => "the target's outcome at position {at} is listed twice"
+      :wrong_total(sum) => "the target's probabilities add up to {sum}, and not to 1"
+    }
+  }
+}
+
+// Returns a target in which each of these outcomes is equally likely.
+pub fn Odds.uniform(outcomes: [T]) -> Odds<T> fails BadTarget {
+  Odds.weighted(outcomes.map(outcome => (outcome, Size(1))))
+}
+
+// Returns a target in which each outcome's probability is in proportion to its weight.
+pub fn Odds.weighted(weights: [(T, Size)]) -> Odds<T> fails BadTarget {
+  in_proportion(weights.map(((outcome, weight)) => (outcome, Nat.from_u64(u64(weight)))))
+}
+
+// Returns a target with these probabilities, which have to add up to exactly one.
+pub fn Odds.exactly(probabilities: [(T, Fraction)]) -> Odds<T> fails BadTarget {
+  var whole = Nat.from_u64(1)
+  for (_, probability) in probabilities {
+    whole = whole.mul(divide_exactly(probability.denominator, whole.gcd(probability.denominator)))
+  }
+
+  target = in_proportion(probabilities.map(((outcome, probability)) => {
+    (outcome, probability.numerator.mul(divide_exactly(whole, probability.denominator)))
+  }))
+
+  if target.whole != whole { fail :wrong_total(Fraction.of(target.whole, whole)) }
+  target
+}
+
+fn in_proportion<T: Key + Copy + Owned>(listed: [(T, Nat)]) -> Odds<T> fails BadTarget {
+  var weights = Map<T, Nat>(), whole = Nat.zero()
+  for at, (outcome, weight) in listed {
+    invariant total(weights) == whole.value()
+
+    // A repeat could be a slip, or be meant to count twice, and a guess would change the verdict.
+    if weights.has(outcome) { fail :repeated(at) }
+    weights[outcome] = weight
+    whole = whole.add(weight)
+  }
+
+  if whole.is_zero() { fail :no_weight }
+  Odds.of_weights(weights, Nat.zero(), whole)
+}
+
+internal spec fn total<T: Key>(weights: Map<T, Nat>) -> Int {
+  weights.values().sum(weight => weight.value())
+}
+
+pub spec fn Odds.weight_of(self, outcome: T) -> Int {
+  if @weights.get(outcome) is some(weight) { weight.value() } else { 0 }
+}
