@@ -1,0 +1,49 @@
+import ./fraction { Fraction }
+
+type Outcome = red | green | blue
+type Sides = Int where 1 <= it <= 12
+
+// A step's first number picks one of the open sequences.
+type Step = settle(u8, Outcome) | split(u8, Sides)
+
+data Open { level: LevelId, probability: Fraction }
+
+test "a ledger agrees with a list of fractions" (steps: List<Step>) {
+  var ledger = Ledger<Outcome>.new(), settled = Map<Outcome, Fraction>()
+  var open: List<Open> = [Open { level: first_level, probability: Fraction(1) }]
+  for step in steps {
+    if open.is_empty() { break }
+    match step {
+      :settle(pick, outcome) => {
+        sequence = open.remove(Int(pick) % open.size)
+        ledger.settle(sequence.level, outcome)
+        settled[outcome] = sequence.probability.add(settled.get(outcome) else Fraction(0))
+      }
+      :split(pick, sides) => {
+        sequence = open.remove(Int(pick) % open.size)
+        level = ledger.split(sequence.level, sides)
+        open.grow_by(sides, Open {
+          level,
+          probability: sequence.probability.mul(Fraction(1, sides)),
+        })
+      }
+    }
+  }
+
+  var unexplored = Fraction(0)
+  for sequence in open { unexplored = unexplored.add(sequence.probability) }
+  odds = ledger.odds()
+  expect odds.unexplored() == unexplored
+  for outcome in Outcome.all {
+    expect odds.bounds(outcome).low == (settled.get(outcome) else Fraction(0))
+  }
+}
+
+test "a level can have more open sequences than an Int can count" {
+  var ledger = Ledger<Outcome>.new()
+  halves = ledger.split(first_level, 2)
+  level = ledger.split(halves, Int.max_value())
+  expect ledger.split(halves, Int.max_value()) == level
+  ledger.settle(level, :red)
+  expect ledger.odds().bounds(:red).low == Fraction(1, 2).mul(Fraction(1, Int.max_value()))
+}
