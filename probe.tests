@@ -1,0 +1,80 @@
+type Broken {}
+
+// Returns a probe whose script is a 4 on a six-sided die, and then a 1 on a coin.
+fn scripted() -> Probe {
+  var probe = Probe.new()
+  probe.script = [Roll { sides: 6, face: 4 }, Roll { sides: 2, face: 1 }]
+  probe
+}
+
+// Rolls these dice, and then fails or returns their total.
+fn roll_all(edit dice: any Dice, sides: [Int], is_broken: Bool = false) -> Int {
+  var sum = 0
+  for count in sides { sum += dice.below(count) }
+  if is_broken { fail Broken {} }
+  sum
+}
+
+test "a probe finds what follows its script" {
+  var probe = scripted()
+  expect probe.discover((edit dice) => roll_all(edit dice, [6, 2])) == :returned(5)
+  expect probe.discover((edit dice) => roll_all(edit dice, [6, 2, 9, 3])) == :rolled(9)
+  expect probe.discover((edit dice) => roll_all(edit dice, [6, 2], true)) fails Broken {}
+}
+
+fn change(sides: [Int], is_broken: Bool) -> Text {
+  var probe = scripted()
+  probe.confirm(5, (edit dice) => roll_all(edit dice, sides, is_broken)) catch problem {
+    return "{problem}".trim_prefix("unrepeatable: after the rolls ")
+  }
+
+  "none"
+}
+
+test change {
+  [6, 2], false    => "none"
+  [7, 2], false    => "[], the function rolled a 6-sided die on one run, and rolled a 7-sided die on another"
+  [6], false       => "[4], the function rolled a 2-sided die on one run, and returned 4 on another"
+  [6], true        => "[4], the function rolled a 2-sided die on one run, and failed on another"
+  [6, 2, 3], false => "[4, 1], the function returned 5 on one run, and rolled a 3-sided die on another"
+  [6, 2], true     => "[4, 1], the function returned 5 on one run, and failed on another"
+}
+
+test "a different outcome is unrepeatable" {
+  var probe = scripted()
+  expect probe.confirm(3, (edit dice) => roll_all(edit dice, [6, 2])) fails Unrepeatable {
+    rolls: [4, 1],
+    first: :returned(3),
+    second: :returned(5),
+  }
+}
+
+test "leaving the script is unrepeatable, even on the way to something new" {
+  var probe = scripted()
+  (sides, is_broken, second) = each<(List<Int>, Bool, Behavior<Int>)>(
+    ([6, 3], false, :rolled(3)),
+    ([6], false, :returned(4)),
+    ([6], true, :failed),
+  )
+
+  expect probe.discover((edit dice) => roll_all(edit dice, sides, is_broken)) fails Unrepeatable {
+    rolls: [4],
+    first: :rolled(2),
+    second: seen,
+  } and seen == second
+}
+
+fn stubborn(edit dice: any Dice) -> Int {
+  loop {
+    return roll_all(edit dice, [6, 2, 9]) catch _ { continue }
+  }
+}
+
+test "a function can't hide that its run was stopped" {
+  var probe = scripted()
+  expect probe.discover((edit dice) => roll_all(edit dice, [6, 2, 9]) catch _ { -1 }) == :rolled(9)
+  expect probe.discover((edit dice) => stubborn(edit dice)) == :rolled(9)
+  expect probe.discover((edit dice) => {
+    roll_all(edit dice, [6, 2, 9]) catch _ { fail Broken {} }
+  }) == :rolled(9)
+}
