@@ -6,16 +6,37 @@ pub module
 import ./dice
 import ./distribution
 import ./fraction
+import ./probe
 import ./replay as replaying
+import ./search
 
 pub trait Dice = dice.Dice
+pub type Fraction = fraction.Fraction
+
+pub type Behavior<T: Owned> = probe.Behavior<T>
+pub type Budget = search.Budget
+pub type Effort = search.Effort
+pub type Exploration<T: Key + Copy + Owned> = search.Exploration<T>
+pub type Probe = probe.Probe
+pub type RunStopped = probe.RunStopped
+pub type Unrepeatable<T: Owned> = probe.Unrepeatable<T>
+
 pub type BadTarget = distribution.BadTarget
 pub type Bounds = distribution.Bounds
-pub type Fraction = fraction.Fraction
-pub type Misfit = replaying.Misfit
 pub type Odds<T: Key + Copy + Owned> = distribution.Odds<T>
+
+pub type Misfit = replaying.Misfit
 pub type ReplayDice = replaying.ReplayDice
 pub type WrongRolls = replaying.WrongRolls
+
+// Runs `function` on each sequence of rolls that it can make, with the most probable first, until
+// there are none left or the budget runs out. A failure of its own ends the search.
+pub fn explore<T: Key + Copy + Owned, E>(
+  function: fn(edit Probe) -> T fails RunStopped | E,
+  budget: Budget = Budget {},
+) -> Exploration<T> fails Unrepeatable<T> | E {
+  search.explore(function, budget)
+}
 
 // Runs `function` once on these rolls, such as an outcome's example, and returns its outcome.
 pub fn replay<T: Owned, E>(

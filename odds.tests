@@ -1,0 +1,84 @@
+fn two_dice(edit dice: any Dice) -> Int { dice.between(1, 6) + dice.between(1, 6) }
+
+// Makes a six-sided die from an eight-sided one, by rolling again after a 6 or a 7.
+fn six_from_eight(edit dice: any Dice) -> Int {
+  loop {
+    face = dice.below(8)
+    if face < 6 { return face }
+  }
+}
+
+fn flips_before_heads(edit dice: any Dice) -> Int {
+  var tails = 0
+  while dice.below(2) == 0 { tails += 1 }
+  tails
+}
+
+test "two dice have their textbook odds" {
+  found = explore((edit source) => two_dice(edit source))
+  expect found.odds.outcomes() == [2, 3, 4, 5, 6, 7, 8, 9, 10, 11, 12]
+  for sum in 1..=13 {
+    expect found.odds.probability(sum) == Fraction(6 - (sum - 7).abs(), 36)
+  }
+
+  expect found.example(9) == [2, 5].list() and found.example(13) is none
+  expect found.effort == Effort { sequences: 1 + 6 + 36 }
+}
+
+test "a function that never rolls has one certain outcome" {
+  found = explore((edit _) => 7)
+  expect found.odds.probability(7) == Fraction(1) and found.example(7) == List<Int>()
+}
+
+test "a retry loop gets bounds" {
+  // That's the empty sequence, the 8 with one roll, and the 16 with two.
+  found = explore((edit source) => six_from_eight(edit source), Budget { max_sequences: 25 })
+  expect found.odds.unexplored() == Fraction(1, 16)
+  expect found.odds.bounds(3) == Bounds { low: Fraction(5, 32), high: Fraction(7, 32) }
+  expect found.odds.probability(3) is none and found.example(3) == [3].list()
+  expect found.effort == Effort { sequences: 25, hit_max_sequences: true }
+}
+
+test "a sequence that's too long is left unexplored" {
+  found = explore((edit source) => flips_before_heads(edit source), Budget { max_rolls: 3 })
+  expect found.odds.outcomes() == [0, 1, 2] and found.odds.unexplored() == Fraction(1, 8)
+  expect found.example(2) == [0, 0, 1].list()
+  expect found.effort == Effort { sequences: 7, hit_max_rolls: true }
+}
+
+test "a loop that rolls forever ends with nothing known" {
+  sides = each(1, 2)
+  found = explore(
+    (edit source) => {
+      while source.below(sides) < sides {}
+      0
+    },
+    Budget { max_sequences: 2_000 },
+  )
+
+  expect found.odds.unexplored() == Fraction(1) and found.odds.outcomes().is_empty()
+  expect found.effort.hit_max_rolls == (sides == 1)
+}
+
+test "a budget that's just enough gives exact odds" {
+  max_sequences = each(0, 42, 43)
+  found = explore((edit source) => two_dice(edit source), Budget { max_sequences, max_rolls: 2 })
+  expect found.odds.is_exact() == (max_sequences == 43)
+  expect found.effort == Effort { sequences: max_sequences, hit_max_sequences: max_sequences < 43 }
+}
+
+test "the largest die costs no more than the budget" {
+  found = explore((edit source) => source.below(Int.max_value()) % 2, Budget { max_sequences: 4 })
+  expect found.odds.bounds(0).low == Fraction(2, Int.max_value())
+  expect found.odds.unexplored() == Fraction(Int.max_value() - 3, Int.max_value())
+}
+
+type Jammed { face: Int }
+
+test "the function's own failure ends the search" {
+  expect explore((edit source) => {
+    face = source.below(6)
+    if face == 4 { fail Jammed { face } }
+    face
+  }) fails Jammed { face: 4 }
+}

@@ -1,0 +1,128 @@
+// Runs a function on each sequence of rolls, with the most probable first.
+import big { Nat }
+import ./distribution { Odds }
+import ./frontier { Frontier }
+import ./ledger { Ledger, LevelId, first_level }
+import ./probe { Probe, Roll, RunStopped, Unrepeatable, faces }
+import ./tree { Fork, ForkId, Sequence, Tree }
+
+// How far a search may go. What lies beyond either limit becomes the unexplored remainder.
+pub data Budget {
+  // How many sequences of rolls to try, including those after which the function rolls again.
+  max_sequences: Size = 1_000_000,
+  // How many rolls one sequence may have.
+  max_rolls: Size = 1_000,
+}
+
+// How much of its budget a search used, and which limits kept it from finishing.
+pub data Effort {
+  sequences: Size = 0,
+  hit_max_sequences: Bool = false,
+  hit_max_rolls: Bool = false,
+}
+
+// What a search found.
+pub type Exploration<T: Key + Copy + Owned> {
+  pub readonly odds: Odds<T>,
+  pub readonly effort: Effort,
+  examples: Map<T, Sequence>,
+  tree: Tree,
+}
+
+// Returns the most probable rolls that lead to an outcome, or none if the outcome wasn't seen.
+pub fn Exploration.example(self, outcome: T) -> List<Int>? {
+  faces(@tree.rolls(try @examples.get(outcome)))
+}
+
+// A fork whose faces haven't been tried. `level` is that of the sequence which reached it.
+data Untried { fork: ForkId, level: LevelId }
+
+unique type Search<T: Key + Copy + Owned> {
+  budget: Budget,
+  effort: Effort = Effort {},
+  probe: Probe = Probe.new(),
+  tree: Tree = Tree.new(),
+  frontier: Frontier<Untried> = Frontier.new(),
+  ledger: Ledger<T>,
+  examples: Map<T, Sequence> = Map(),
+}
+
+internal fn explore<T: Key + Copy + Owned, E>(
+  function: fn(edit Probe) -> T fails RunStopped | E,
+  budget: Budget,
+) -> Exploration<T> fails Unrepeatable<T> | E {
+  var search = Search<T> { budget, ledger: Ledger.new() }
+  search.try_all(function)
+
+  // A function whose hidden state changes slowly can pass the check that follows each run.
+  for outcome, sequence in search.examples {
+    search.probe.script = search.tree.rolls(sequence)
+    search.probe.confirm(outcome, function)
+  }
+
+  Exploration {
+    odds: search.ledger.odds(),
+    effort: search.effort,
+    examples: take search.examples,
+    tree: take search.tree,
+  }
+}
+
+fn Search.try_all<T: Key + Copy + Owned, E>(
+  edit self,
+  function: fn(edit Probe) -> T fails RunStopped | E,
+) fails Unrepeatable<T> | E {
+  if not @spend() { return }
+  @try_sequence(:empty, first_level, Nat.from_u64(1), function)
+
+  // A longer sequence is never more probable than its beginning, so nothing that's added to the
+  // frontier should have come before the group in hand.
+  while @frontier.pop() is some(group) {
+    for untried in group.items {
+      Fork { reached_by, sides } = @tree.fork(untried.fork)
+      level = @ledger.split(untried.level, sides)
+      @probe.script = @tree.rolls(reached_by)
+      for face in 0..sides {
+        if not @spend() { return }
+        @probe.script.push(Roll { sides, face })
+        @try_sequence(:after(untried.fork, face), level, group.one_in, function)
+        _ = @probe.script.pop()
+      }
+    }
+  }
+}
+
+// Takes one sequence from the budget, or returns false if there are none left.
+fn Search.spend(edit self) -> Bool {
+  if @effort.sequences >= @budget.max_sequences {
+    @effort.hit_max_sequences = true
+    return false
+  }
+
+  @effort.sequences += 1
+  true
+}
+
+// Runs the function on the probe's script, which holds the rolls of `sequence`.
+fn Search.try_sequence<T: Key + Copy + Owned, E>(
+  edit self,
+  sequence: Sequence,
+  level: LevelId,
+  one_in: Nat,
+  function: fn(edit Probe) -> T fails RunStopped | E,
+) fails Unrepeatable<T> | E {
+  match @probe.discover(function) {
+    :returned(outcome) => {
+      // No other run would go this far, so a changing outcome is only seen by running it again.
+      @probe.confirm(outcome, function)
+      @ledger.settle(level, outcome)
+      _ = @examples.get_or_insert(outcome, sequence)
+    }
+    :rolled(_) if @probe.script.size >= @budget.max_rolls => @effort.hit_max_rolls = true
+    :rolled(sides) => {
+      fork = @tree.add(Fork { reached_by: sequence, sides })
+      @frontier.add(one_in.mul(Nat.from_u64(u64(sides))), Untried { fork, level })
+    }
+    :failed => panic("a function's failure is passed on")
+  }
+}
