@@ -13,13 +13,13 @@ import ./search
 pub trait Dice = dice.Dice
 pub type Fraction = fraction.Fraction
 
-pub type Behavior<T: Owned> = probe.Behavior<T>
+pub type Behavior = probe.Behavior
 pub type Budget = search.Budget
 pub type Effort = search.Effort
 pub type Exploration<T: Key + Copy + Owned> = search.Exploration<T>
 pub type Probe = probe.Probe
 pub type RunStopped = probe.RunStopped
-pub type Unrepeatable<T: Owned> = probe.Unrepeatable<T>
+pub type Unrepeatable = probe.Unrepeatable
 
 pub type BadTarget = distribution.BadTarget
 pub type Bounds = distribution.Bounds
@@ -34,7 +34,7 @@ pub type WrongRolls = replaying.WrongRolls
 pub fn explore<T: Key + Copy + Owned, E>(
   function: fn(edit Probe) -> T fails RunStopped | E,
   budget: Budget = Budget {},
-) -> Exploration<T> fails Unrepeatable<T> | E {
+) -> Exploration<T> fails Unrepeatable | E {
   search.explore(function, budget)
 }
 

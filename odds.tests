@@ -82,3 +82,11 @@ test "the function's own failure ends the search" {
     face
   }) fails Jammed { face: 4 }
 }
+
+fn explore_two_types() -> (Size, Size) {
+  numbers = explore((edit source) => source.below(3))
+  words = explore((edit source) => "face {source.below(2)}")
+  (numbers.odds.outcomes().size, words.odds.outcomes().size)
+}
+
+test "one function can explore outcomes of two types" { expect explore_two_types() == (3, 2) }

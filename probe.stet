@@ -6,24 +6,40 @@ import ./dice { Dice }
 internal data Roll { sides: Int, face: Int } where 0 <= face < sides
 
 // What a function did after some rolls. `rolled` has the number of sides on its next die.
-pub type Behavior<T: Owned> = rolled(Int) | returned(T) | failed
+pub type Behavior = rolled(Int) | returned | failed
 
 // A function did two different things after the same rolls, so it depends on something besides its
-// dice, and has no odds of its own.
-pub data Unrepeatable<T: Owned> { rolls: List<Int>, first: Behavior<T>, second: Behavior<T> }
+// dice, and has no odds of its own. If it returned both times, the two outcomes differed. They
+// aren't kept here, since a caller couldn't then pass on this failure for two types of outcome.
+pub data Unrepeatable { rolls: List<Int>, first: Behavior, second: Behavior }
 
-pub Unrepeatable<T: Owned + Shown> is Shown {
+pub Unrepeatable is Shown {
   fn text(self) -> Text {
-    both = "{describe(@first)} on one run, and {describe(@second)} on another"
-    "unrepeatable: after the rolls {@rolls}, the function {both}"
+    change = if @first is :returned and @second is :returned {
+      "returned different outcomes on two runs"
+    } else {
+      "{describe(@first)} on one run, and {describe(@second)} on another"
+    }
+
+    "unrepeatable: after the rolls {@rolls}, the function {change}"
   }
 }
 
-fn describe<T: Owned + Shown>(behavior: Behavior<T>) -> Text {
+fn describe(behavior: Behavior) -> Text {
   match behavior {
     :rolled(sides) => "rolled a {sides}-sided die"
-    :returned(outcome) => "returned {outcome}"
+    :returned => "returned"
     :failed => "failed"
+  }
+}
+
+// How a run ended, if it didn't fail: by asking for a die with this many sides, or with an outcome.
+internal type Ending<T: Owned> = wants(Int) | outcome(T)
+
+fn Ending.behavior(self) -> Behavior {
+  match self {
+    :wants(sides) => :rolled(sides)
+    :outcome(_) => :returned
   }
 }
 
@@ -57,51 +73,52 @@ pub Probe is Dice {
 internal fn Probe.new() -> Probe { Probe { spare: random.new(0) } }
 
 // Returns what the function does after the whole script, each of whose dice it has asked for
-// before. If it fails there, so does this, so the result is never `:failed`.
-internal fn Probe.discover<T: Copy + Owned, E>(
+// before. If it fails there, so does this.
+internal fn Probe.discover<T: Owned, E>(
   edit self,
   function: fn(edit Probe) -> T fails RunStopped | E,
-) -> Behavior<T> fails Unrepeatable<T> | E {
-  behavior = @run(function) catch failure {
-    @check_script(Behavior<T>.failed)
+) -> Ending<T> fails Unrepeatable | E {
+  ending = @run(function) catch failure {
+    @check_script(:failed)
     fail failure
   }
 
-  @check_script(behavior)
-  behavior
+  @check_script(ending.behavior())
+  ending
 }
 
 // Checks that the function still returns `outcome` after the script.
-internal fn Probe.confirm<T: Equal + Copy + Owned, E>(
+internal fn Probe.confirm<T: Equal + Owned, E>(
   edit self,
   outcome: T,
   function: fn(edit Probe) -> T fails RunStopped | E,
-) fails Unrepeatable<T> {
-  second = @run(function) catch _ { :failed }
+) fails Unrepeatable {
+  ending: Ending<T>? = @run(function) catch _ { none }
+  second = ending?.behavior() else :failed
   @check_script(second)
-  if second is :returned(again) and again == outcome { return }
-  fail Unrepeatable { rolls: faces(@script), first: :returned(outcome), second }
+  if ending is some(:outcome(again)) and again == outcome { return }
+  fail Unrepeatable { rolls: faces(@script), first: :returned, second }
 }
 
 fn Probe.run<T: Owned, E>(
   edit self,
   function: fn(edit Probe) -> T fails RunStopped | E,
-) -> Behavior<T> fails E {
+) -> Ending<T> fails E {
   @used = 0
   @unscripted_sides = none
   outcome = function(edit self) catch failure {
-    if @unscripted_sides is some(sides) { return :rolled(sides) }
+    if @unscripted_sides is some(sides) { return :wants(sides) }
     match failure {
       RunStopped(_) => panic("a function that's being explored rolled the dice of another search")
       else => fail failure
     }
   }
 
-  if @unscripted_sides is some(sides) { :rolled(sides) } else { :returned(outcome) }
+  if @unscripted_sides is some(sides) { :wants(sides) } else { :outcome(outcome) }
 }
 
 // Fails if the last run left the script before its end.
-fn Probe.check_script<T: Copy + Owned>(self, second: Behavior<T>) fails Unrepeatable<T> {
+fn Probe.check_script(self, second: Behavior) fails Unrepeatable {
   if @script.get(@used) is some(skipped) {
     fail Unrepeatable { rolls: faces(@script[..@used]), first: :rolled(skipped.sides), second }
   }

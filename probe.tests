@@ -17,8 +17,8 @@ fn roll_all(edit dice: any Dice, sides: [Int], is_broken: Bool = false) -> Int {
 
 test "a probe finds what follows its script" {
   var probe = scripted()
-  expect probe.discover((edit dice) => roll_all(edit dice, [6, 2])) == :returned(5)
-  expect probe.discover((edit dice) => roll_all(edit dice, [6, 2, 9, 3])) == :rolled(9)
+  expect probe.discover((edit dice) => roll_all(edit dice, [6, 2])) == :outcome(5)
+  expect probe.discover((edit dice) => roll_all(edit dice, [6, 2, 9, 3])) == :wants(9)
   expect probe.discover((edit dice) => roll_all(edit dice, [6, 2], true)) fails Broken {}
 }
 
@@ -34,26 +34,29 @@ fn change(sides: [Int], is_broken: Bool) -> Text {
 test change {
   [6, 2], false    => "none"
   [7, 2], false    => "[], the function rolled a 6-sided die on one run, and rolled a 7-sided die on another"
-  [6], false       => "[4], the function rolled a 2-sided die on one run, and returned 4 on another"
+  [6], false       => "[4], the function rolled a 2-sided die on one run, and returned on another"
   [6], true        => "[4], the function rolled a 2-sided die on one run, and failed on another"
-  [6, 2, 3], false => "[4, 1], the function returned 5 on one run, and rolled a 3-sided die on another"
-  [6, 2], true     => "[4, 1], the function returned 5 on one run, and failed on another"
+  [6, 2, 3], false => "[4, 1], the function returned on one run, and rolled a 3-sided die on another"
+  [6, 2], true     => "[4, 1], the function returned on one run, and failed on another"
 }
 
 test "a different outcome is unrepeatable" {
   var probe = scripted()
   expect probe.confirm(3, (edit dice) => roll_all(edit dice, [6, 2])) fails Unrepeatable {
     rolls: [4, 1],
-    first: :returned(3),
-    second: :returned(5),
+    first: :returned,
+    second: :returned,
   }
+
+  expect "{Unrepeatable { rolls: [4, 1], first: :returned, second: :returned }}"
+    == "unrepeatable: after the rolls [4, 1], the function returned different outcomes on two runs"
 }
 
 test "leaving the script is unrepeatable, even on the way to something new" {
   var probe = scripted()
-  (sides, is_broken, second) = each<(List<Int>, Bool, Behavior<Int>)>(
+  (sides, is_broken, second) = each<(List<Int>, Bool, Behavior)>(
     ([6, 3], false, :rolled(3)),
-    ([6], false, :returned(4)),
+    ([6], false, :returned),
     ([6], true, :failed),
   )
 
@@ -72,9 +75,9 @@ fn stubborn(edit dice: any Dice) -> Int {
 
 test "a function can't hide that its run was stopped" {
   var probe = scripted()
-  expect probe.discover((edit dice) => roll_all(edit dice, [6, 2, 9]) catch _ { -1 }) == :rolled(9)
-  expect probe.discover((edit dice) => stubborn(edit dice)) == :rolled(9)
+  expect probe.discover((edit dice) => roll_all(edit dice, [6, 2, 9]) catch _ { -1 }) == :wants(9)
+  expect probe.discover((edit dice) => stubborn(edit dice)) == :wants(9)
   expect probe.discover((edit dice) => {
     roll_all(edit dice, [6, 2, 9]) catch _ { fail Broken {} }
-  }) == :rolled(9)
+  }) == :wants(9)
 }

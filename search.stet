@@ -50,7 +50,7 @@ unique type Search<T: Key + Copy + Owned> {
 internal fn explore<T: Key + Copy + Owned, E>(
   function: fn(edit Probe) -> T fails RunStopped | E,
   budget: Budget,
-) -> Exploration<T> fails Unrepeatable<T> | E {
+) -> Exploration<T> fails Unrepeatable | E {
   var search = Search<T> { budget, ledger: Ledger.new() }
   search.try_all(function)
 
@@ -71,7 +71,7 @@ internal fn explore<T: Key + Copy + Owned, E>(
 fn Search.try_all<T: Key + Copy + Owned, E>(
   edit self,
   function: fn(edit Probe) -> T fails RunStopped | E,
-) fails Unrepeatable<T> | E {
+) fails Unrepeatable | E {
   if not @spend() { return }
   @try_sequence(:empty, first_level, Nat.from_u64(1), function)
 
@@ -110,19 +110,18 @@ fn Search.try_sequence<T: Key + Copy + Owned, E>(
   level: LevelId,
   one_in: Nat,
   function: fn(edit Probe) -> T fails RunStopped | E,
-) fails Unrepeatable<T> | E {
+) fails Unrepeatable | E {
   match @probe.discover(function) {
-    :returned(outcome) => {
+    :outcome(outcome) => {
       // No other run would go this far, so a changing outcome is only seen by running it again.
       @probe.confirm(outcome, function)
       @ledger.settle(level, outcome)
       _ = @examples.get_or_insert(outcome, sequence)
     }
-    :rolled(_) if @probe.script.size >= @budget.max_rolls => @effort.hit_max_rolls = true
-    :rolled(sides) => {
+    :wants(_) if @probe.script.size >= @budget.max_rolls => @effort.hit_max_rolls = true
+    :wants(sides) => {
       fork = @tree.add(Fork { reached_by: sequence, sides })
       @frontier.add(one_in.mul(Nat.from_u64(u64(sides))), Untried { fork, level })
     }
-    :failed => panic("a function's failure is passed on")
   }
 }

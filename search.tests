@@ -105,7 +105,7 @@ test "a function that counts its calls is unrepeatable, though it never rolls" {
   expect explore((edit _) => {
     calls += 1
     calls
-  }, Budget {}) fails Unrepeatable { rolls: [], first: :returned(1), second: :returned(2) }
+  }, Budget {}) fails Unrepeatable { rolls: [], first: :returned, second: :returned }
 }
 
 test "a function that also uses a generator of its own is unrepeatable" (seed: Int) {
@@ -122,8 +122,7 @@ test "outcomes that shift are noticed, whichever run is the first to show it" {
   expect explore((edit dice) => {
     calls += 1
     flip_twice(edit dice) + if calls >= first_shifted { 10 } else { 0 }
-  }, Budget {}) fails Unrepeatable { first: :returned(before), second: :returned(after), .. }
-    and after == before + 10
+  }, Budget {}) fails Unrepeatable { first: :returned, second: :returned, .. }
 }
 
 test "a die that changes is noticed, whichever run is the first to show it" {
