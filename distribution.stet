@@ -1,4 +1,6 @@
 // What's known about the probability of each outcome, of a function or of a target.
+part verdict
+
 import big { Nat }
 import ./fraction { Fraction, divide_exactly }
 

@@ -48,3 +48,68 @@ test "bounds include both of their ends" {
   sixths = each(0..=6)
   expect bounds.has(Fraction(sixths, 6)) == (2 <= sixths <= 4)
 }
+
+// Returns odds for the outcomes 0, 1 and so on, leaving out those that have no weight.
+fn partial_odds(weights: [u64], remainder: u64) -> Odds<Int> {
+  var found = Map<Int, Nat>()
+  for outcome, weight in weights {
+    if weight > 0 { found[outcome] = Nat.from_u64(weight) }
+  }
+
+  Odds.of_weights(found, Nat.from_u64(remainder), Nat.from_u64(weights.sum() + remainder))
+}
+
+test "the order and scale of a target don't matter" {
+  expect Odds.uniform([1, 2]).compare_to(Odds.weighted([(2, 7), (9, 0), (1, 7)])) == :matches
+}
+
+test "a target on the edge of the bounds isn't ruled out" {
+  found = partial_odds([1, 2], 1)
+  expect found.compare_to(Odds.weighted([(0, 1), (1, 1)])) == :undecided(Fraction(1, 4))
+  expect found.compare_to(Odds.weighted([(0, 1), (1, 3)])) == :undecided(Fraction(1, 4))
+  expect found.compare_to(Odds.weighted([(0, 1), (1, 2), (2, 1)])) == :undecided(Fraction(1, 4))
+  expect found.compare_to(Odds.weighted([(0, 1_000_001), (1, 1_000_000)])) is :biased(_)
+}
+
+test "an outcome that only one side has is a bias, and the widest gap comes first" {
+  :biased(differences) = Odds.uniform([1, 2]).compare_to(Odds.weighted([(1, 2), (3, 1)])) else {
+    panic("the bias was missed")
+  }
+
+  expect differences.map(listed => (listed.outcome, "{listed.gap}"))
+    == [(2, "1/2"), (3, "1/3"), (1, "1/6")]
+}
+
+// Each side shares out sixths between two outcomes and its remainder. Any sixth that lies within
+// both bounds shows that an outcome could have the same probability on both sides.
+test "every small pair of odds gets the verdict that a search of the sixths gives" {
+  var sides = List<(List<u64>, u64)>()
+  for first in u64(0)..=6 {
+    for second in 0..=6 - first { sides.push(([first, second], 6 - first - second)) }
+  }
+
+  for (mine, my_rest) in sides {
+    for (theirs, their_rest) in sides {
+      apart = [0, 1].filter(outcome => [0, 1, 2, 3, 4, 5, 6].all(sixths => {
+        not (mine[outcome] <= sixths <= mine[outcome] + my_rest
+          and theirs[outcome] <= sixths <= theirs[outcome] + their_rest)
+      }))
+
+      (found, target) = (partial_odds(mine, my_rest), partial_odds(theirs, their_rest))
+      match found.compare_to(target) {
+        :matches => expect mine == theirs and my_rest + their_rest == 0
+        :undecided(most) => {
+          expect apart.is_empty() and my_rest + their_rest > 0
+          expect most == Fraction(Int(my_rest + their_rest), 6)
+        }
+        :biased(differences) => {
+          expect not apart.is_empty() and differences.map(each => each.outcome).sorted() == apart
+          for Difference { outcome, found: left, expected: right, gap } in differences {
+            expect left == found.bounds(outcome) and right == target.bounds(outcome)
+            expect left.high.add(gap) == right.low or right.high.add(gap) == left.low
+          }
+        }
+      }
+    }
+  }
+}
