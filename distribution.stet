@@ -12,7 +12,11 @@ pub fn Bounds.has(self, probability: Fraction) -> Bool {
 }
 
 // Every probability is kept as a weight out of `whole`, so that adding them up needs no division.
-pub type Odds<T: Key + Copy + Owned> { weights: Map<T, Nat>, remainder: Nat, whole: Nat }
+pub type Odds<T: Key + Copy + Owned> {
+  weights: Map<T, Nat>,
+  internal readonly remainder: Nat,
+  internal readonly whole: Nat,
+}
   claim @whole.value() > 0
 
   // The outcomes' probabilities and the unexplored remainder add up to exactly one.

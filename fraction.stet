@@ -29,9 +29,7 @@ pub fn Fraction.of(numerator: Nat, denominator: Nat) -> Fraction {
 pub fn Fraction.is_zero(self) -> Bool { @numerator.is_zero() }
 
 pub fn Fraction.is_less_than(self, other: Fraction) -> Bool {
-  claim result
-    == (@numerator.value() * other.denominator.value()
-      < other.numerator.value() * @denominator.value())
+  claim result == @is_below(other)
 
   @numerator.mul(other.denominator).compare(other.numerator.mul(@denominator)) < 0
 }
@@ -74,4 +72,8 @@ internal fn divide_exactly(multiple: Nat, divisor: Nat) -> Nat {
 // Whether the fraction's value is `part` divided by `whole`.
 pub spec fn Fraction.is_ratio(self, part: Int, whole: Int) -> Bool {
   @numerator.value() * whole == part * @denominator.value()
+}
+
+pub spec fn Fraction.is_below(self, other: Fraction) -> Bool {
+  @numerator.value() * other.denominator.value() < other.numerator.value() * @denominator.value()
 }

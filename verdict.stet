@@ -55,7 +55,6 @@ fn outcomes_above<T: Key + Copy + Owned>(upper: Odds<T>, lower: Odds<T>) -> List
 
 fn exceeds<T: Key + Copy + Owned>(upper: Odds<T>, lower: Odds<T>, outcome: T) -> Bool {
   claim result == is_above(upper, lower, outcome)
-  claim if result { upper.weights.has(outcome) }
 
   least = upper.weights.get(outcome) else return false
   most = lower.remainder.add(lower.weights.get(outcome) else Nat.zero())
@@ -82,6 +81,10 @@ fn Odds.differences(self, target: Odds<T>, apart: [T]) -> List<Difference<T>> {
 // Whether an outcome would be more probable in `upper`, even if it got none of that side's
 // remainder and all of the other's.
 pub spec fn is_above<T: Key + Copy + Owned>(upper: Odds<T>, lower: Odds<T>, outcome: T) -> Bool {
+  opaque
+
+  claim if result { upper.weights.has(outcome) }
+
   upper.weight_of(outcome) * lower.whole.value()
     > (lower.weight_of(outcome) + lower.remainder.value()) * upper.whole.value()
 }

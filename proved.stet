@@ -1,0 +1,69 @@
+// This file is only here for its proofs, which are about what a caller sees through several calls.
+import ./distribution { Bounds, Odds }
+import ./fraction { Fraction }
+
+// What a caller learns about one outcome: its bounds on each side, and if it's listed as biased.
+pub data Finding { found: Bounds, expected: Bounds, is_listed: Bool }
+
+pub fn examine(found: Odds<Int>, target: Odds<Int>, outcome: Int) -> Finding {
+  // A fair function is never accused. An outcome isn't listed if any probability fits both sides.
+  claim every truth: Fraction {
+    if allows(result.found, truth) and allows(result.expected, truth) { not result.is_listed }
+  }
+
+  // No proven bias is kept quiet.
+  claim if result.found.high.is_below(result.expected.low) { result.is_listed }
+  claim if result.expected.high.is_below(result.found.low) { result.is_listed }
+
+  (mine, theirs) = (found.bounds(outcome), target.bounds(outcome))
+  spec (my_weight, my_whole) = (found.weight_of(outcome), found.whole.value())
+  spec (their_weight, their_whole) = (target.weight_of(outcome), target.whole.value())
+  spec my_most = my_weight + found.remainder.value()
+  spec their_most = their_weight + target.remainder.value()
+  proof ratios_compare(mine.high, my_most, my_whole, theirs.low, their_weight, their_whole)
+  proof ratios_compare(theirs.high, their_most, their_whole, mine.low, my_weight, my_whole)
+
+  is_listed = found.compare_to(target) is :biased(differences)
+    and differences.any(listed => listed.outcome == outcome)
+  prove is_listed == (mine.high.is_below(theirs.low) or theirs.high.is_below(mine.low))
+  prove every truth: Fraction {
+    if allows(mine, truth) and allows(theirs, truth) { not is_listed }
+  } by {
+    at_most_is_transitive(mine.low, truth, theirs.high)
+    at_most_is_transitive(theirs.low, truth, mine.high)
+  }
+
+  Finding { found: mine, expected: theirs, is_listed }
+}
+
+spec fn allows(bounds: Bounds, probability: Fraction) -> Bool {
+  not probability.is_below(bounds.low) and not bounds.high.is_below(probability)
+}
+
+proof fn ratios_compare(left: Fraction, a: Int, b: Int, right: Fraction, c: Int, d: Int) {
+  require left.is_ratio(a, b), right.is_ratio(c, d), b > 0, d > 0
+  claim left.is_below(right) == (a * d < c * b)
+
+  (p, q) = (left.numerator.value(), left.denominator.value())
+  (r, s) = (right.numerator.value(), right.denominator.value())
+  prove (p * s) * (b * d) == (a * d) * (q * s)
+  prove (r * q) * (b * d) == (c * b) * (q * s)
+  scaling_keeps_order(p * s, r * q, b * d)
+  scaling_keeps_order(a * d, c * b, q * s)
+}
+
+proof fn at_most_is_transitive(low: Fraction, middle: Fraction, high: Fraction) {
+  claim if not middle.is_below(low) and not high.is_below(middle) { not high.is_below(low) }
+
+  (a, b) = (low.numerator.value(), low.denominator.value())
+  (c, d) = (middle.numerator.value(), middle.denominator.value())
+  (e, f) = (high.numerator.value(), high.denominator.value())
+  scaling_keeps_order(c * b, a * d, f)
+  scaling_keeps_order(e * d, c * f, b)
+  scaling_keeps_order(e * b, a * f, d)
+}
+
+proof fn scaling_keeps_order(x: Int, y: Int, factor: Int) {
+  require factor > 0
+  claim (x < y) == (x * factor < y * factor)
+}
