@@ -3,6 +3,7 @@
 
 pub module
 
+import ./arrangements
 import ./dice
 import ./distribution
 import ./fraction
@@ -46,4 +47,10 @@ pub fn replay<T: Owned, E>(
   function: fn(edit ReplayDice) -> T fails WrongRolls | E,
 ) -> T fails WrongRolls | E {
   replaying.replay(rolls, function)
+}
+
+// Returns each different order of the items once. A fair shuffle's target is `Odds.uniform` of
+// these.
+pub fn orderings<T: Key + Copy + Owned>(items: [T]) -> List<List<T>> {
+  arrangements.orderings(items)
 }

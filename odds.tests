@@ -90,3 +90,67 @@ fn explore_two_types() -> (Size, Size) {
 }
 
 test "one function can explore outcomes of two types" { expect explore_two_types() == (3, 2) }
+
+fn fisher_yates(edit source: any Dice, take cards: List<Int>) -> List<Int> {
+  var deck = cards
+  for at in reverse 1..deck.size { deck.swap(at, source.below(at + 1)) }
+  deck
+}
+
+// The classic mistake, which swaps each card with any card.
+fn naive_shuffle(edit source: any Dice, take cards: List<Int>) -> List<Int> {
+  var deck = cards
+  for at in 0..deck.size { deck.swap(at, source.below(deck.size)) }
+  deck
+}
+
+test "Fisher and Yates's shuffle is fair" {
+  cards = each<List<Int>>([], [1], [1, 2, 3, 4, 5], [1, 2, 1, 2, 3])
+  found = explore((edit source) => fisher_yates(edit source, cards))
+  expect found.odds.compare_to(Odds.uniform(orderings(cards))) == :matches
+}
+
+test "the naive shuffle has its well-known bias, and its examples replay" {
+  found = explore((edit source) => naive_shuffle(edit source, [1, 2, 3]))
+  all = orderings([1, 2, 3])
+  expect all.map(order => found.odds.probability(order))
+    == [4, 5, 5, 5, 4, 4].map(ways => some(Fraction(ways, 27)))
+
+  fair = explore((edit source) => fisher_yates(edit source, [1, 2, 3]))
+  expect found.odds.compare_to(fair.odds) is :biased(differences)
+    and differences.map(listed => listed.gap) == List.filled(6, Fraction(1, 54))
+
+  for order in all {
+    rolls = found.example(order) else panic("every order is possible")
+    expect replay(rolls, (edit source) => naive_shuffle(edit source, [1, 2, 3])) == order
+  }
+}
+
+// A coin that lands on 0 whenever it's preceded by 200 tails.
+fn nearly_fair_coin(edit source: any Dice) -> Int {
+  for _ in 0..200 {
+    if source.below(2) == 1 { return source.below(2) }
+  }
+
+  0
+}
+
+test "a bias of one in 2^201 is found, but isn't alleged until it's proven" {
+  (coin, max_rolls) = (Odds.uniform([0, 1]), each(200, 201))
+  found = explore((edit source) => nearly_fair_coin(edit source), Budget { max_rolls })
+  var tiny = Fraction(1)
+  for _ in 0..201 { tiny = tiny.mul(Fraction(1, 2)) }
+  if max_rolls == 200 {
+    expect found.odds.compare_to(coin) == :undecided(tiny.mul(Fraction(2)))
+  } else {
+    expect found.odds.compare_to(coin) is :biased([first, second])
+      and first.gap == tiny
+      and second.gap == tiny
+  }
+}
+
+test "a fair retry loop is never called biased, whatever the budget" (max_sequences: u8) {
+  found = explore((edit source) => six_from_eight(edit source), Budget { max_sequences })
+  verdict = found.odds.compare_to(Odds.uniform([0, 1, 2, 3, 4, 5]))
+  expect verdict == :undecided(found.odds.unexplored())
+}
