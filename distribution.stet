@@ -34,7 +34,11 @@ internal fn Odds.of_weights(
 
 // Returns the outcomes that a search found, in the order it found them, or those that a target
 // lists.
-pub fn Odds.outcomes(self) -> List<T> { @weights.keys() }
+pub fn Odds.outcomes(self) -> List<T> {
+  claim result.sum(outcome => @weight_of(outcome)) + @remainder.value() == @whole.value()
+
+  @weights.keys()
+}
 
 // Returns the probability of the sequences of rolls that weren't followed to their end.
 pub fn Odds.unexplored(self) -> Fraction {
@@ -84,16 +88,36 @@ pub BadTarget is Shown {
 
 // Returns a target in which each of these outcomes is equally likely.
 pub fn Odds.uniform(outcomes: [T]) -> Odds<T> fails BadTarget {
+  claim if succeeds { result.is_exact() and result.whole.value() == outcomes.size }
+  claim if succeeds {
+    every outcome in outcomes { result.weight_of(outcome) == 1 }
+  }
+
   Odds.weighted(outcomes.map(outcome => (outcome, Size(1))))
 }
 
 // Returns a target in which each outcome's probability is in proportion to its weight.
 pub fn Odds.weighted(weights: [(T, Size)]) -> Odds<T> fails BadTarget {
+  claim if succeeds {
+    result.is_exact() and result.whole.value() == weights.sum(pair => pair.1)
+  }
+
+  claim if succeeds {
+    every pair in weights { result.weight_of(pair.0) == pair.1 }
+  }
+
   in_proportion(weights.map(((outcome, weight)) => (outcome, Nat.from_u64(u64(weight)))))
 }
 
 // Returns a target with these probabilities, which have to add up to exactly one.
 pub fn Odds.exactly(probabilities: [(T, Fraction)]) -> Odds<T> fails BadTarget {
+  claim if succeeds { result.is_exact() }
+  claim if succeeds {
+    every pair in probabilities {
+      pair.1.is_ratio(result.weight_of(pair.0), result.whole.value())
+    }
+  }
+
   var whole = Nat.from_u64(1)
   for (_, probability) in probabilities {
     whole = whole.mul(divide_exactly(probability.denominator, whole.gcd(probability.denominator)))
@@ -108,9 +132,19 @@ pub fn Odds.exactly(probabilities: [(T, Fraction)]) -> Odds<T> fails BadTarget {
 }
 
 fn in_proportion<T: Key + Copy + Owned>(listed: [(T, Nat)]) -> Odds<T> fails BadTarget {
+  claim if succeeds {
+    result.is_exact() and result.whole.value() == listed.sum(pair => pair.1.value())
+  }
+
+  claim if succeeds {
+    every pair in listed { result.weight_of(pair.0) == pair.1.value() }
+  }
+
   var weights = Map<T, Nat>(), whole = Nat.zero()
   for at, (outcome, weight) in listed {
     invariant total(weights) == whole.value()
+    invariant whole.value() == listed[..at].sum(pair => pair.1.value())
+    invariant every done in 0..at { weights.get(listed[done].0) == listed[done].1 }
 
     // A repeat could be a slip, or be meant to count twice, and a guess would change the verdict.
     if weights.has(outcome) { fail :repeated(at) }

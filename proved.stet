@@ -1,6 +1,20 @@
 // This file is only here for its proofs, which are about what a caller sees through several calls.
 import ./distribution { Bounds, Odds }
 import ./fraction { Fraction }
+import ./odds { Budget }
+
+// A generic function is proved for the types and closures that it's given, so this gives the search
+// one, and follows its answer out to the caller.
+pub fn explore_retry_loop(budget: Budget) -> Odds<Int> {
+  found = odds.explore((edit dice) => {
+    loop {
+      face = dice.below(8)
+      if face < 6 { return face }
+    }
+  }, budget)
+
+  found.odds
+}
 
 // What a caller learns about one outcome: its bounds on each side, and if it's listed as biased.
 pub data Finding { found: Bounds, expected: Bounds, is_listed: Bool }
