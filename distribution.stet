@@ -2,6 +2,7 @@
 part verdict
 
 import big { Nat }
+import ./decimals { decimal, is_short }
 import ./fraction { Fraction, divide_exactly }
 
 // An outcome's probability is at least `low` and at most `high`.
@@ -9,6 +10,17 @@ pub data Bounds { low: Fraction, high: Fraction }
 
 pub fn Bounds.has(self, probability: Fraction) -> Bool {
   not probability.is_less_than(@low) and not @high.is_less_than(probability)
+}
+
+// Inexact bounds are rounded outward, so that what's printed is still true.
+pub Bounds is Shown {
+  fn text(self) -> Text {
+    if @low != @high {
+      return "{decimal(@low, 12, :down)} to {decimal(@high, 12, :up)}"
+    }
+
+    if is_short(@low) { "{@low}" } else { "about {decimal(@low, 12, :half_even)}" }
+  }
 }
 
 // Every probability is kept as a weight out of `whole`, so that adding them up needs no division.

@@ -154,3 +154,47 @@ test "a fair retry loop is never called biased, whatever the budget" (max_sequen
   verdict = found.odds.compare_to(Odds.uniform([0, 1, 2, 3, 4, 5]))
   expect verdict == :undecided(found.odds.unexplored())
 }
+
+test "an exact report has fractions and examples" {
+  found = explore((edit source) => source.below(3) % 2)
+  expect "{found}" == """
+    0: 2/3, as with the rolls [0]
+    1: 1/3, as with the rolls [1]
+    exact after 4 sequences
+    """
+
+  expect "{found.odds.compare_to(found.odds)}" == "matches exactly"
+  expect "{found.odds.compare_to(Odds.uniform([0, 1]))}" == """
+    biased:
+      0: 2/3, expected 1/2 (too high by at least 0.166)
+      1: 1/3, expected 1/2 (too low by at least 0.166)
+    """
+}
+
+test "an inexact report rounds outward" {
+  found = explore((edit source) => source.below(3), Budget { max_sequences: 2 })
+  expect "{found}" == """
+    0: 0.333333333333 to 1, as with the rolls [0]
+    at most 0.667 is unexplored after 2 sequences (limited by max_sequences)
+    """
+
+  expect "{found.odds.bounds(1)}" == "0 to 0.666666666667"
+  expect "{found.odds.compare_to(Odds.uniform([0, 1]))}"
+    == "undecided: no outcome is off by more than 0.667"
+}
+
+test "a report names the limits to raise" {
+  (max_sequences, limits) = each((7, "max_rolls"), (2, "max_sequences and max_rolls"))
+  found = explore((edit source) => two_dice(edit source), Budget { max_sequences, max_rolls: 1 })
+  expect "{found}".ends_with("(limited by {limits})")
+}
+
+test "a bias that's too small for the digits shown is still reported" {
+  verdict =
+    explore((edit source) => nearly_fair_coin(edit source)).odds.compare_to(Odds.uniform([0, 1]))
+  expect "{verdict}" == """
+    biased:
+      0: about 0.5, expected 1/2 (too high by at least 3.11e-61)
+      1: about 0.5, expected 1/2 (too low by at least 3.11e-61)
+    """
+}

@@ -1,5 +1,6 @@
 // Runs a function on each sequence of rolls, with the most probable first.
 import big { Nat }
+import ./decimals { decimal }
 import ./distribution { Odds }
 import ./frontier { Frontier }
 import ./ledger { Ledger, LevelId, first_level }
@@ -32,6 +33,28 @@ pub type Exploration<T: Key + Copy + Owned> {
 // Returns the most probable rolls that lead to an outcome, or none if the outcome wasn't seen.
 pub fn Exploration.example(self, outcome: T) -> List<Int>? {
   faces(@tree.rolls(try @examples.get(outcome)))
+}
+
+// A line for each outcome, and then one that says if anything is unexplored.
+pub Exploration<T: Key + Copy + Owned + Shown> is Shown {
+  fn text(self) -> Text {
+    var report = ""
+    for outcome, sequence in @examples {
+      rolls = faces(@tree.rolls(sequence))
+      report.add("{outcome}: {@odds.bounds(outcome)}, as with the rolls {rolls}\n")
+    }
+
+    tried = "after {@effort.sequences.with_noun("sequence", "sequences")}"
+    if @odds.is_exact() { return "{report}exact {tried}" }
+    limits = match (@effort.hit_max_sequences, @effort.hit_max_rolls) {
+      (true, true) => "max_sequences and max_rolls"
+      (true, false) => "max_sequences"
+      (false, true) => "max_rolls"
+      (false, false) => panic("only a limit leaves anything unexplored")
+    }
+
+    "{report}at most {decimal(@odds.unexplored(), 3, :up)} is unexplored {tried} (limited by {limits})"
+  }
 }
 
 // A fork whose faces haven't been tried. `level` is that of the sequence which reached it.

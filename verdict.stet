@@ -12,6 +12,24 @@ pub type Verdict<T: Owned> =
 // An outcome whose two bounds have nothing in common. It's off by `gap` or more.
 pub data Difference<T: Owned> { outcome: T, found: Bounds, expected: Bounds, gap: Fraction }
 
+pub Verdict<T: Owned + Shown> is Shown {
+  fn text(self) -> Text {
+    match self {
+      :matches => "matches exactly"
+      :biased(differences) => "biased:" + differences.map(listed => "\n  {listed}").join("")
+      :undecided(most) => "undecided: no outcome is off by more than {decimal(most, 3, :up)}"
+    }
+  }
+}
+
+pub Difference<T: Owned + Shown> is Shown {
+  fn text(self) -> Text {
+    side = if @expected.high.is_less_than(@found.low) { "high" } else { "low" }
+    least = decimal(@gap, 3, :down)
+    "{@outcome}: {@found}, expected {@expected} (too {side} by at least {least})"
+  }
+}
+
 // Compares every outcome on either side. `target` may itself be the odds from a search.
 pub fn Odds.compare_to(self, target: Odds<T>) -> Verdict<T> {
   claim (result is :biased(_)) == any outcome: T { are_apart(self, target, outcome) }
