@@ -1,0 +1,49 @@
+// Runs searches that use all or most of the default budget, which is too slow for an ordinary test.
+import odds { Dice, Fraction, Odds }
+
+fn shuffle(edit dice: any Dice, size: Size) -> List<Int> {
+  var deck = List.filled_by(size, card => card)
+  for at in reverse 1..size { deck.swap(at, dice.below(at + 1)) }
+  deck
+}
+
+// Rolls until it gets a face below `kept`.
+fn retry(edit dice: any Dice, sides: Int, kept: Int) -> Int {
+  loop {
+    face = dice.below(sides)
+    if face < kept { return face }
+  }
+}
+
+fn uniform_below(count: Size) -> Odds<Int> { Odds.uniform(List.filled_by(count, face => face)) }
+
+fn check(is_true: Bool, what: Str) {
+  if not is_true { panic("it isn't true that {what}") }
+}
+
+fn main() {
+  nine = odds.explore((edit dice) => shuffle(edit dice, 9))
+  orders = odds.orderings(List.filled_by(9, card => card))
+  check(orders.size == 362_880, "nine cards have 9! orders")
+  check(nine.odds.compare_to(Odds.uniform(orders)) is :matches, "nine cards are shuffled fairly")
+
+  deck = odds.explore((edit dice) => shuffle(edit dice, 52))
+  check(deck.odds.unexplored() == Fraction(1), "nothing is known about a full deck")
+
+  wide = odds.explore((edit dice) => retry(edit dice, 8, 6))
+  check(wide.effort.sequences == 1_000_000, "a retry loop uses the whole budget")
+  check(
+    wide.odds.compare_to(uniform_below(6)) is :undecided(most) and most.to_float() < 1e-10,
+    "a retry loop is within 1e-10 of fair",
+  )
+
+  deep = odds.explore((edit dice) => retry(edit dice, 7, 6))
+  check(deep.effort.hit_max_rolls, "a loop with one way to retry reaches the limit on rolls")
+  check(deep.odds.compare_to(uniform_below(6)) is :undecided(_), "that loop isn't called biased")
+
+  skewed = odds.explore((edit dice) => dice.below(999_999) % 1_000)
+  check(
+    skewed.odds.compare_to(uniform_below(1_000)) is :biased([widest, ..]) and widest.outcome == 999,
+    "one missing face in a million is found",
+  )
+}
