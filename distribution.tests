@@ -51,6 +51,8 @@ test "bounds include both of their ends" {
 
 // Returns odds for the outcomes 0, 1 and so on, leaving out those that have no weight.
 fn partial_odds(weights: [u64], remainder: u64) -> Odds<Int> {
+  require remainder > 0 or weights.any(weight => weight > 0)
+
   var found = Map<Int, Nat>()
   for outcome, weight in weights {
     if weight > 0 { found[outcome] = Nat.from_u64(weight) }
