@@ -85,13 +85,14 @@ pub fn Odds.probability(self, outcome: T) -> Fraction? {
   if @is_exact() { @bounds(outcome).low } else { none }
 }
 
-// Why a target was refused. `repeated` has the position of an outcome that was listed earlier too.
-pub type BadTarget = no_weight | repeated(Size) | wrong_total(Fraction)
+// Why a target was refused. `negative_weight` and `repeated` have the position in its list.
+pub type BadTarget = no_weight | negative_weight(Size) | repeated(Size) | wrong_total(Fraction)
 
 pub BadTarget is Shown {
   fn text(self) -> Text {
     match self {
       :no_weight => "the target has no possible outcome"
+      :negative_weight(at) => "the target's weight at position {at} is negative"
       :repeated(at) => "the target's outcome at position {at} is listed twice"
       :wrong_total(sum) => "the target's probabilities add up to {sum}, and not to 1"
     }
@@ -105,11 +106,11 @@ pub fn Odds.uniform(outcomes: [T]) -> Odds<T> fails BadTarget {
     every outcome in outcomes { result.weight_of(outcome) == 1 }
   }
 
-  Odds.weighted(outcomes.map(outcome => (outcome, Size(1))))
+  Odds.weighted(outcomes.map(outcome => (outcome, 1)))
 }
 
 // Returns a target in which each outcome's probability is in proportion to its weight.
-pub fn Odds.weighted(weights: [(T, Size)]) -> Odds<T> fails BadTarget {
+pub fn Odds.weighted(weights: [(T, Int)]) -> Odds<T> fails BadTarget {
   claim if succeeds {
     result.is_exact() and result.whole.value() == weights.sum(pair => pair.1)
   }
@@ -118,6 +119,7 @@ pub fn Odds.weighted(weights: [(T, Size)]) -> Odds<T> fails BadTarget {
     every pair in weights { result.weight_of(pair.0) == pair.1 }
   }
 
+  if weights.find_where(pair => pair.1 < 0) is some(at) { fail :negative_weight(at) }
   in_proportion(weights.map(((outcome, weight)) => (outcome, Nat.from_u64(u64(weight)))))
 }
 

@@ -5,7 +5,7 @@ test "a uniform target shares one equally" {
 }
 
 test "a weighted target is in proportion to its weights" (weights: List<u8>) {
-  listed = List.filled_by(weights.size, at => (at, Size(weights[at])))
+  listed = List.filled_by(weights.size, at => (at, Int(weights[at])))
   sum = weights.sum(weight => Int(weight))
   if sum == 0 {
     expect Odds.weighted(listed) fails :no_weight
@@ -114,4 +114,15 @@ test "every small pair of odds gets the verdict that a search of the sixths give
       }
     }
   }
+}
+
+test "a weight can be any Int that isn't negative" {
+  largest = Odds.weighted([(1, Int.max_value()), (2, Int.max_value())])
+  expect largest.compare_to(Odds.uniform([1, 2])) == :matches
+  _ = Odds.weighted([(1, 5), (2, -1)]) catch problem {
+    expect "{problem}" == "the target's weight at position 1 is negative"
+    return
+  }
+
+  panic("a negative weight was accepted")
 }
