@@ -12,3 +12,12 @@
 4. If my function is seen to behave differently on identical rolls, I'm told so and get no odds. A repeatable function is never accused.
 5. An outcome's example rolls really lead to that outcome.
 6. More probable sequences are tried first, and the search keeps to my budget.
+
+## Other rules
+- Equally probable sequences are tried in the order in which their last die was reached, from its lowest face, so a search always gives the same results.
+- A one-sided die counts as a roll, and its face as a sequence.
+- Outcomes are listed in the order found. Differences are listed with the widest gap first.
+- A target is refused if it lists an outcome twice, has a negative weight or no weight at all, or has fractions that don't add up to one. An outcome that it leaves out has the probability 0.
+- `replay` fails with `WrongRolls` if there are too few rolls or too many, or if one isn't on its die.
+- Printed bounds are rounded outward to 12 digits, a gap down to 3, and a remainder up to 3. An exact probability whose denominator needs more than 64 bits is printed as "about" a decimal.
+- A function that's being explored may run a search of its own, but that search mustn't roll the outer dice. It panics or is reported as unrepeatable.

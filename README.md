@@ -1,2 +1,79 @@
 # odds
-A Stet package that runs a randomized function down each branch of its dice rolls, to get the exact probability of every outcome.
+A Stet package that runs a randomized function down each branch of its dice rolls, to get the exact probability of every outcome. It finds biases that are too small for any number of trials to reveal.
+
+Add this folder to your program with `stet add DIR me/odds`. Then write your function against `Dice`, and explore it:
+
+```stet
+import me/odds { Dice, Odds }
+
+fn shuffle(edit dice: any Dice, cards: [Int]) -> List<Int> {
+  var deck = copy cards
+  for at in 0..deck.size { deck.swap(at, dice.below(deck.size)) }
+  deck
+}
+
+fn main() {
+  cards = [1, 2, 3]
+  found = odds.explore((edit dice) => shuffle(edit dice, cards))
+  verdict = found.odds.compare_to(Odds.uniform(odds.orderings(cards)))
+  Console.print("{verdict}")
+}
+```
+```text
+biased:
+  [2, 3, 1]: 5/27, expected 1/6 (too high by at least 0.0185)
+  [2, 1, 3]: 5/27, expected 1/6 (too high by at least 0.0185)
+  [1, 3, 2]: 5/27, expected 1/6 (too high by at least 0.0185)
+  [3, 2, 1]: 4/27, expected 1/6 (too low by at least 0.0185)
+  [3, 1, 2]: 4/27, expected 1/6 (too low by at least 0.0185)
+  [1, 2, 3]: 4/27, expected 1/6 (too low by at least 0.0185)
+```
+Change the roll to `at + dice.below(deck.size - at)`, and it prints `matches exactly`. A `random.Rng` is `Dice` too, so the function that you measured is the one that you ship. demo/main.stet shows more, and `stet build demo/main.stet -o tmp/demo` builds it.
+
+## Calls
+| Call | What it does |
+|-|-|
+| `dice.below(n)`, `dice.between(low, high)` | Rolls from 0 to `n - 1`, or from `low` to `high`. |
+| `odds.explore(function, budget)` | Tries each sequence of rolls, with the most probable first. The budget is optional. Print the result for a report. |
+| `found.odds.outcomes()` | Lists the outcomes that were seen. |
+| `found.odds.probability(outcome)` | Returns an exact `Fraction`, or none if something is unexplored. |
+| `found.odds.bounds(outcome)` | Returns a `low` and a `high`, even for an outcome that wasn't seen. |
+| `found.odds.unexplored()` | Returns the probability of all that wasn't followed to its end. |
+| `found.example(outcome)` | Returns the most probable rolls that lead to an outcome. Each counts from 0. |
+| `found.effort` | Says how many sequences were tried, and which limits were hit. |
+| `odds.replay(rolls, function)` | Runs the function once on those rolls. |
+| `Odds.uniform([a, b])`, `Odds.weighted([(a, 1), (b, 3)])`, `Odds.exactly([(a, Fraction(1, 4)), (b, Fraction(3, 4))])` | Makes a target. |
+| `odds.orderings(items)` | Lists each order of the items once, for a shuffle's target. |
+| `found.odds.compare_to(target)` | Returns a verdict. To compare two functions, pass `other.odds`. |
+
+| Verdict | What it means |
+|-|-|
+| `:matches` | Nothing is unexplored, and every probability is exactly the target's. |
+| `:biased(differences)` | For each of these outcomes, the target lies outside the bounds. |
+| `:undecided(most)` | No bias was proven, and no outcome is off by more than `most`. This is the best that a retry loop can get, so check that `most` is small. |
+
+## Budgets
+The default is `Budget { max_sequences: 1_000_000, max_rolls: 1_000 }`. Unfinished sequences count, so two six-sided dice take 1 + 6 + 36. `max_rolls` limits the length of each. Whatever lies beyond either limit is the unexplored remainder.
+
+The default covers a shuffle of 9 cards, in about a second and 340 MB. With a larger budget, 10 cards take ten times both, and `dice.below(1 << 32) % 6` takes 80 seconds and 14 MB. A full deck is out of reach, and gets the bounds 0 to 1, so measure a shuffle on a few cards.
+
+## Your function
+- **Its outcome has to work as a Map's key.** Turn a float into a number or a category first.
+- **It must depend on nothing but its rolls.** Otherwise `explore` fails with `Unrepeatable`, which has the rolls after which two runs differed. Each finished sequence is run twice to look for that, but a rare difference can go unseen.
+- **It's stopped by a failure.** A roll that the search hasn't chosen yet fails with `RunStopped`, so most runs end early. If your function catches that, the rest of its run is ignored.
+- **Its own failure ends the search,** and reaches the caller of `explore`. To count a failure, catch it and return it as an outcome.
+- **A budget only counts rolls.** It can't stop a loop that never rolls, or survive a panic, such as that from `dice.below(0)`.
+
+## What's proved
+- The probabilities of the listed outcomes and the unexplored remainder add up to exactly one. The remainder is added up from the sequences that are still open, and not found by subtraction.
+- An outcome's lower bound is the probability that was recorded for it, and its upper bound is that plus the remainder.
+- An outcome is listed as biased exactly when its bounds and the target's have no value in common.
+- The verdict is `:matches` exactly when nothing is unexplored on either side and all of the probabilities are equal.
+- A target that's accepted has the probabilities that it was given.
+
+The proofs are checked with Int as the outcome's type, and cover calls that return. That a fraction is reduced without a remainder, and that no more sequences are closed than were open, are checked on every call.
+
+## What's only tested
+- **The search itself,** which is compared with a plain model on generated functions. That covers running each sequence once and recording its probability for the right outcome, and so that the true probability lies within the bounds. It also covers the order, the budget and the examples. Each example is run again before `explore` returns, too.
+- Noticing unrepeatable functions, `replay`, `orderings`, and which targets are refused.
+- The numbers inside a `:biased` or `:undecided` verdict, arithmetic on a `Fraction`, and all printed text.
