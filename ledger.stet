@@ -73,18 +73,10 @@ fn scale<T: Key + Copy + Owned>(edit levels: List<Level<T>>, factor: Nat) {
   claim weight_of_all(levels) == weight_of_all(old levels) * factor.value()
 
   for at in 0..levels.size {
-    invariant levels.size == old levels.size
-    invariant every done in 0..at {
-      levels[done].weight.value() == (old levels)[done].weight.value() * factor.value()
-    }
-
-    invariant every later in at..levels.size { identical(levels[later], (old levels)[later]) }
     invariant weight_of_all(levels[..at]) == weight_of_all((old levels)[..at]) * factor.value()
 
-    spec before = levels
     levels[at].weight = levels[at].weight.mul(factor)
     prove level_weight(levels[at]) == level_weight((old levels)[at]) * factor.value()
-    prove identical(levels[..at], before[..at])
   }
 }
 

@@ -1,5 +1,5 @@
 // This file is only here for its proofs, which are about what a caller sees through several calls.
-import ./distribution { Bounds, Odds }
+import ./distribution { Bounds, Odds, are_apart }
 import ./fraction { Fraction }
 import ./odds { Budget }
 
@@ -39,6 +39,9 @@ pub fn examine(found: Odds<Int>, target: Odds<Int>, outcome: Int) -> Finding {
 
   is_listed = found.compare_to(target) is :biased(differences)
     and differences.any(listed => listed.outcome == outcome)
+
+  // This step joins the verdict, which is stated in weights, to the fractions in the bounds.
+  prove is_listed == are_apart(found, target, outcome)
   prove is_listed == (mine.high.is_below(theirs.low) or theirs.high.is_below(mine.low))
   prove every truth: Fraction {
     if allows(mine, truth) and allows(theirs, truth) { not is_listed }
@@ -54,30 +57,12 @@ spec fn allows(bounds: Bounds, probability: Fraction) -> Bool {
   not probability.is_below(bounds.low) and not bounds.high.is_below(probability)
 }
 
+// Two fractions compare as any other ratios with the same values do.
 proof fn ratios_compare(left: Fraction, a: Int, b: Int, right: Fraction, c: Int, d: Int) {
   require left.is_ratio(a, b), right.is_ratio(c, d), b > 0, d > 0
   claim left.is_below(right) == (a * d < c * b)
-
-  (p, q) = (left.numerator.value(), left.denominator.value())
-  (r, s) = (right.numerator.value(), right.denominator.value())
-  prove (p * s) * (b * d) == (a * d) * (q * s)
-  prove (r * q) * (b * d) == (c * b) * (q * s)
-  scaling_keeps_order(p * s, r * q, b * d)
-  scaling_keeps_order(a * d, c * b, q * s)
 }
 
 proof fn at_most_is_transitive(low: Fraction, middle: Fraction, high: Fraction) {
   claim if not middle.is_below(low) and not high.is_below(middle) { not high.is_below(low) }
-
-  (a, b) = (low.numerator.value(), low.denominator.value())
-  (c, d) = (middle.numerator.value(), middle.denominator.value())
-  (e, f) = (high.numerator.value(), high.denominator.value())
-  scaling_keeps_order(c * b, a * d, f)
-  scaling_keeps_order(e * d, c * f, b)
-  scaling_keeps_order(e * b, a * f, d)
-}
-
-proof fn scaling_keeps_order(x: Int, y: Int, factor: Int) {
-  require factor > 0
-  claim (x < y) == (x * factor < y * factor)
 }

@@ -45,6 +45,8 @@ pub fn Odds.compare_to(self, target: Odds<T>) -> Verdict<T> {
     })
 
   apart = outcomes_above(self, target) + outcomes_above(target, self)
+
+  // The verdict rests on this: both directions together list just the outcomes that are apart.
   prove every outcome: T { apart.has(outcome) == are_apart(self, target, outcome) }
   if not apart.is_empty() {
     prove are_apart(self, target, apart[0])
