@@ -24,9 +24,9 @@ biased:
   [2, 3, 1]: 5/27, expected 1/6 (too high by at least 0.0185)
   [2, 1, 3]: 5/27, expected 1/6 (too high by at least 0.0185)
   [1, 3, 2]: 5/27, expected 1/6 (too high by at least 0.0185)
-  [3, 2, 1]: 4/27, expected 1/6 (too low by at least 0.0185)
-  [3, 1, 2]: 4/27, expected 1/6 (too low by at least 0.0185)
   [1, 2, 3]: 4/27, expected 1/6 (too low by at least 0.0185)
+  [3, 1, 2]: 4/27, expected 1/6 (too low by at least 0.0185)
+  [3, 2, 1]: 4/27, expected 1/6 (too low by at least 0.0185)
 ```
 Change the roll to `at + dice.below(deck.size - at)`, and it prints `matches exactly`. A `random.Rng` is `Dice` too, so the function that you measured is the one that you ship. demo/main.stet shows more, and `stet build demo/main.stet -o tmp/demo` builds it.
 
@@ -60,9 +60,9 @@ The default covers a shuffle of 9 cards, in about a second and 340 MB. With a la
 ## Your function
 - **Its outcome has to work as a Map's key.** Turn a float into a number or a category first.
 - **It must depend on nothing but its rolls.** Otherwise `explore` fails with `Unrepeatable`, which has the rolls after which two runs differed. Each finished sequence is run twice to look for that, but a rare difference can go unseen.
-- **It's stopped by a failure.** A roll that the search hasn't chosen yet fails with `RunStopped`, so most runs end early. If your function catches that, the rest of its run is ignored.
+- **It's stopped by a failure.** A roll that the search hasn't chosen yet fails with `RunStopped`, so most runs end early. If your function catches that, the rest of its run gets random rolls, with no limit, and is ignored.
 - **Its own failure ends the search,** and reaches the caller of `explore`. To count a failure, catch it and return it as an outcome.
-- **A budget only counts rolls.** It can't stop a loop that never rolls, or survive a panic, such as that from `dice.below(0)`.
+- **It can only be stopped when it rolls.** A loop that never rolls hangs the search, and a panic ends it. `dice.below(0)` panics.
 
 ## What's proved
 - The probabilities of the listed outcomes and the unexplored remainder add up to exactly one. The remainder is added up from the sequences that are still open, and not found by subtraction.

@@ -98,8 +98,8 @@ fn Search.try_all<T: Key + Copy + Owned, E>(
   if not @spend() { return }
   @try_sequence(:empty, first_level, Nat.from_u64(1), function)
 
-  // A longer sequence is never more probable than its beginning, so nothing that's added to the
-  // frontier should have come before the group in hand.
+  // A longer sequence is never more probable than its beginning, so the group in hand can be
+  // finished before any fork that it reaches.
   while @frontier.pop() is some(group) {
     for untried in group.items {
       Fork { reached_by, sides } = @tree.fork(untried.fork)
