@@ -9,6 +9,8 @@ import ./fraction { Fraction, divide_exactly }
 pub data Bounds { low: Fraction, high: Fraction }
 
 pub fn Bounds.has(self, probability: Fraction) -> Bool {
+  claim result == @allows(probability)
+
   not probability.is_less_than(@low) and not @high.is_less_than(probability)
 }
 
@@ -176,4 +178,8 @@ internal spec fn total<T: Key>(weights: Map<T, Nat>) -> Int {
 
 pub spec fn Odds.weight_of(self, outcome: T) -> Int {
   if @weights.get(outcome) is some(weight) { weight.value() } else { 0 }
+}
+
+pub spec fn Bounds.allows(self, probability: Fraction) -> Bool {
+  not probability.is_below(@low) and not @high.is_below(probability)
 }

@@ -26,7 +26,11 @@ pub fn Fraction.of(numerator: Nat, denominator: Nat) -> Fraction {
   }
 }
 
-pub fn Fraction.is_zero(self) -> Bool { @numerator.is_zero() }
+pub fn Fraction.is_zero(self) -> Bool {
+  claim result == @is_ratio(0, 1)
+
+  @numerator.is_zero()
+}
 
 pub fn Fraction.is_less_than(self, other: Fraction) -> Bool {
   claim result == @is_below(other)
@@ -35,17 +39,27 @@ pub fn Fraction.is_less_than(self, other: Fraction) -> Bool {
 }
 
 pub fn Fraction.add(self, other: Fraction) -> Fraction {
+  claim result.is_sum(self, other)
+
   sum = @numerator.mul(other.denominator).add(other.numerator.mul(@denominator))
   Fraction.of(sum, @denominator.mul(other.denominator))
 }
 
 // Returns none if `other` is the larger.
 pub fn Fraction.checked_sub(self, other: Fraction) -> Fraction? {
+  claim (result is none) == @is_below(other)
+  claim if result is some(rest) { @is_sum(other, rest) }
+
   difference = try @numerator.mul(other.denominator).checked_sub(other.numerator.mul(@denominator))
   Fraction.of(difference, @denominator.mul(other.denominator))
 }
 
 pub fn Fraction.mul(self, other: Fraction) -> Fraction {
+  claim result.is_ratio(
+    @numerator.value() * other.numerator.value(),
+    @denominator.value() * other.denominator.value(),
+  )
+
   Fraction.of(@numerator.mul(other.numerator), @denominator.mul(other.denominator))
 }
 
@@ -76,4 +90,11 @@ pub spec fn Fraction.is_ratio(self, part: Int, whole: Int) -> Bool {
 
 pub spec fn Fraction.is_below(self, other: Fraction) -> Bool {
   @numerator.value() * other.denominator.value() < other.numerator.value() * @denominator.value()
+}
+
+// Whether the fraction's value is that of `first` plus that of `second`.
+pub spec fn Fraction.is_sum(self, first: Fraction, second: Fraction) -> Bool {
+  (a, b) = (first.numerator.value(), first.denominator.value())
+  (c, d) = (second.numerator.value(), second.denominator.value())
+  @is_ratio(a * d + c * b, b * d)
 }

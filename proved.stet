@@ -22,7 +22,7 @@ pub data Finding { found: Bounds, expected: Bounds, is_listed: Bool }
 pub fn examine(found: Odds<Int>, target: Odds<Int>, outcome: Int) -> Finding {
   // A fair function is never accused. An outcome isn't listed if any probability fits both sides.
   claim every truth: Fraction {
-    if allows(result.found, truth) and allows(result.expected, truth) { not result.is_listed }
+    if result.found.allows(truth) and result.expected.allows(truth) { not result.is_listed }
   }
 
   // No proven bias is kept quiet.
@@ -44,17 +44,13 @@ pub fn examine(found: Odds<Int>, target: Odds<Int>, outcome: Int) -> Finding {
   prove is_listed == are_apart(found, target, outcome)
   prove is_listed == (mine.high.is_below(theirs.low) or theirs.high.is_below(mine.low))
   prove every truth: Fraction {
-    if allows(mine, truth) and allows(theirs, truth) { not is_listed }
+    if mine.allows(truth) and theirs.allows(truth) { not is_listed }
   } by {
     at_most_is_transitive(mine.low, truth, theirs.high)
     at_most_is_transitive(theirs.low, truth, mine.high)
   }
 
   Finding { found: mine, expected: theirs, is_listed }
-}
-
-spec fn allows(bounds: Bounds, probability: Fraction) -> Bool {
-  not probability.is_below(bounds.low) and not bounds.high.is_below(probability)
 }
 
 // Two fractions compare as any other ratios with the same values do.
