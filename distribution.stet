@@ -71,8 +71,7 @@ pub fn Odds.is_exact(self) -> Bool {
 // Returns the bounds for any outcome, even one that was never seen. The upper bound allows for all
 // of the unexplored sequences leading to it.
 pub fn Odds.bounds(self, outcome: T) -> Bounds {
-  claim result.low.is_ratio(@weight_of(outcome), @whole.value())
-  claim result.high.is_ratio(@weight_of(outcome) + @remainder.value(), @whole.value())
+  claim @has_bounds(outcome, result)
 
   weight = @weights.get(outcome) else Nat.zero()
   low = Fraction.of(weight, @whole)
@@ -178,6 +177,12 @@ internal spec fn total<T: Key>(weights: Map<T, Nat>) -> Int {
 
 pub spec fn Odds.weight_of(self, outcome: T) -> Int {
   if @weights.get(outcome) is some(weight) { weight.value() } else { 0 }
+}
+
+// Whether the bounds run from an outcome's own weight to that plus all of the remainder.
+pub spec fn Odds.has_bounds(self, outcome: T, bounds: Bounds) -> Bool {
+  bounds.low.is_ratio(@weight_of(outcome), @whole.value())
+    and bounds.high.is_ratio(@weight_of(outcome) + @remainder.value(), @whole.value())
 }
 
 pub spec fn Bounds.allows(self, probability: Fraction) -> Bool {

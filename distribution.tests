@@ -116,6 +116,22 @@ test "every small pair of odds gets the verdict that a search of the sixths give
   }
 }
 
+test "differences are listed once each, with the widest gap first" (
+  mine: List<u8>,
+  theirs: List<u8>,
+  rest: u8,
+) {
+  found = partial_odds(mine.map(weight => u64(weight)) + [1], rest)
+  target = partial_odds(theirs.map(weight => u64(weight)) + [1], 0)
+  if found.compare_to(target) is :biased(differences) {
+    expect Set.of(differences.map(listed => listed.outcome)).size == differences.size
+    expect differences.all(listed => not listed.gap.is_zero())
+    for at in 1..differences.size {
+      expect not differences[at - 1].gap.is_less_than(differences[at].gap)
+    }
+  }
+}
+
 test "a weight can be any Int that isn't negative" {
   largest = Odds.weighted([(1, Int.max_value()), (2, Int.max_value())])
   expect largest.compare_to(Odds.uniform([1, 2])) == :matches

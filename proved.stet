@@ -1,5 +1,7 @@
 // This file is only here for its proofs, which are about what a caller sees through several calls.
-import ./distribution { Bounds, Odds, are_apart }
+part proofs/ratios
+
+import ./distribution { Bounds, Odds, are_apart, is_above, is_both_remainders }
 import ./fraction { Fraction }
 import ./odds { Budget }
 
@@ -53,12 +55,68 @@ pub fn examine(found: Odds<Int>, target: Odds<Int>, outcome: Int) -> Finding {
   Finding { found: mine, expected: theirs, is_listed }
 }
 
-// Two fractions compare as any other ratios with the same values do.
-proof fn ratios_compare(left: Fraction, a: Int, b: Int, right: Fraction, c: Int, d: Int) {
-  require left.is_ratio(a, b), right.is_ratio(c, d), b > 0, d > 0
-  claim left.is_below(right) == (a * d < c * b)
+// A gap is never overstated. Whichever probabilities within the bounds are the true ones, they're
+// at least that far apart.
+pub proof fn gap_is_safe(found: Odds<Int>, target: Odds<Int>, mine: Fraction, theirs: Fraction) {
+  claim if found.compare_to(target) is :biased(differences) {
+    every listed in differences {
+      if listed.found.allows(mine) and listed.expected.allows(theirs) {
+        excess(mine, theirs, listed.gap) >= 0 or excess(theirs, mine, listed.gap) >= 0
+      }
+    }
+  }
+
+  if found.compare_to(target) is :biased(differences) {
+    prove every listed in differences {
+      if listed.found.allows(mine) and listed.expected.allows(theirs) {
+        excess(mine, theirs, listed.gap) >= 0 or excess(theirs, mine, listed.gap) >= 0
+      }
+    } by {
+      widening(listed.found.low, listed.expected.high, mine, theirs, listed.gap)
+      widening(listed.expected.low, listed.found.high, theirs, mine, listed.gap)
+    }
+  }
 }
 
-proof fn at_most_is_transitive(low: Fraction, middle: Fraction, high: Fraction) {
-  claim if not middle.is_below(low) and not high.is_below(middle) { not high.is_below(low) }
+// An outcome's bounds on each side, and the limit in an undecided verdict.
+pub data Doubt { found: Bounds, expected: Bounds, most: Fraction }
+
+pub fn doubt(found: Odds<Int>, target: Odds<Int>, outcome: Int) -> Doubt? {
+  // A limit is never understated. Whichever probabilities within the bounds are the true ones,
+  // they're at most that far apart.
+  claim if result is some(seen) {
+    every mine: Fraction {
+      every theirs: Fraction {
+        if seen.found.allows(mine) and seen.expected.allows(theirs) {
+          excess(mine, theirs, seen.most) <= 0 and excess(theirs, mine, seen.most) <= 0
+        }
+      }
+    }
+  }
+
+  :undecided(most) = found.compare_to(target) else return none
+  (left, right) = (found.bounds(outcome), target.bounds(outcome))
+  prove not are_apart(found, target, outcome)
+  proof within_remainders(found, target, outcome, left.high, right.low, most)
+  proof within_remainders(target, found, outcome, right.high, left.low, most)
+  prove every mine: Fraction {
+    every theirs: Fraction {
+      if left.allows(mine) and right.allows(theirs) {
+        excess(mine, theirs, most) <= 0 and excess(theirs, mine, most) <= 0
+      }
+    }
+  } by {
+    widening(mine, theirs, left.high, right.low, most)
+    widening(theirs, mine, right.high, left.low, most)
+  }
+
+  Doubt { found: left, expected: right, most }
+}
+
+// Has the sign of `upper - lower - margin`.
+pub spec fn excess(upper: Fraction, lower: Fraction, margin: Fraction) -> Int {
+  (a, b) = (upper.numerator.value(), upper.denominator.value())
+  (c, d) = (lower.numerator.value(), lower.denominator.value())
+  (e, f) = (margin.numerator.value(), margin.denominator.value())
+  a * d * f - c * b * f - e * b * d
 }

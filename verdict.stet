@@ -44,6 +44,12 @@ pub fn Odds.compare_to(self, target: Odds<T>) -> Verdict<T> {
       @weight_of(outcome) * target.whole.value() == target.weight_of(outcome) * @whole.value()
     })
 
+  claim if result is :biased(differences) {
+    every listed in differences { listed.describes(self, target) }
+  }
+
+  claim if result is :undecided(most) { is_both_remainders(most, self, target) }
+
   apart = outcomes_above(self, target) + outcomes_above(target, self)
 
   // The verdict rests on this: both directions together list just the outcomes that are apart.
@@ -86,16 +92,53 @@ fn Odds.differences(self, target: Odds<T>, apart: [T]) -> List<Difference<T>> {
     apart.has(outcome) == any listed in result { listed.outcome == outcome }
   }
 
-  var differences = apart.map(outcome => {
-    (found, expected) = (@bounds(outcome), target.bounds(outcome))
-    gap = found.low.checked_sub(expected.high)
-      else expected.low.checked_sub(found.high)
-      else panic("these bounds are apart")
-    Difference { outcome, found, expected, gap }
-  })
+  claim every listed in result { listed.describes(self, target) }
+
+  var differences = List<Difference<T>>()
+  for at, outcome in apart {
+    invariant differences.size == at
+    invariant every done, listed in differences {
+      listed.outcome == apart[done] and listed.describes(self, target)
+    }
+
+    differences.push(@difference(target, outcome))
+  }
 
   differences.sort_with((first, second) => second.gap.is_less_than(first.gap))
   differences
+}
+
+fn Odds.difference(self, target: Odds<T>, outcome: T) -> Difference<T> {
+  claim result.outcome == outcome and result.describes(self, target)
+
+  (found, expected) = (@bounds(outcome), target.bounds(outcome))
+  gap = found.low.checked_sub(expected.high)
+    else expected.low.checked_sub(found.high)
+    else panic("these bounds are apart")
+  Difference { outcome, found, expected, gap }
+}
+
+// Whether a difference has its outcome's bounds on each side, and the distance between them.
+pub spec fn Difference.describes<T: Key + Copy + Owned>(
+  self,
+  odds: Odds<T>,
+  target: Odds<T>,
+) -> Bool {
+  odds.has_bounds(@outcome, @found)
+    and target.has_bounds(@outcome, @expected)
+    and (@found.low.is_sum(@expected.high, @gap) or @expected.low.is_sum(@found.high, @gap))
+}
+
+// Whether a fraction is the sum of what's unexplored on each side.
+pub spec fn is_both_remainders<T: Key + Copy + Owned>(
+  most: Fraction,
+  first: Odds<T>,
+  second: Odds<T>,
+) -> Bool {
+  most.is_ratio(
+    first.remainder.value() * second.whole.value() + second.remainder.value() * first.whole.value(),
+    first.whole.value() * second.whole.value(),
+  )
 }
 
 // Whether an outcome would be more probable in `upper`, even if it got none of that side's
