@@ -19,6 +19,7 @@ random.Rng is Dice {
 // Returns a number from `low` to `high`, including both, each equally likely.
 pub fn Dice.between(edit self, low: Int, high: Int) -> Int fails Self.Failure {
   require low <= high, i128(high) - low < Int.max_value()
+  claim if succeeds { low <= result <= high }
 
   low + @below(high - low + 1)
 }

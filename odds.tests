@@ -25,6 +25,20 @@ test "two dice have their textbook odds" {
   expect found.effort == Effort { sequences: 1 + 6 + 36 }
 }
 
+test "each number in a range is equally likely, wherever the range lies" {
+  low = each(Int.min_value(), -7, -2, 0, 3, Int.max_value() - 4)
+  count = each(1, 2, 5)
+  found = explore((edit source) => source.between(low, low + (count - 1)))
+  expect found.odds.compare_to(Odds.uniform(List.filled_by(count, at => low + at))) == :matches
+}
+
+test "the widest range reaches both of its ends" {
+  low = each(Int.min_value(), -1 << 62, 1)
+  last = Int.max_value() - 1
+  expect replay([0], (edit source) => source.between(low, low + last)) == low
+  expect replay([last], (edit source) => source.between(low, low + last)) == low + last
+}
+
 test "a function that never rolls has one certain outcome" {
   found = explore((edit _) => 7)
   expect found.odds.probability(7) == Fraction(1) and found.example(7) == List<Int>()

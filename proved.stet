@@ -1,6 +1,7 @@
 // This file is only here for its proofs, which are about what a caller sees through several calls.
 part proofs/ratios
 
+import ./dice { Dice }
 import ./distribution { Bounds, Odds, are_apart, is_above, is_both_remainders }
 import ./fraction { Fraction }
 import ./odds { Budget }
@@ -16,6 +17,27 @@ pub fn explore_retry_loop(budget: Budget) -> Odds<Int> {
   }, budget)
 
   found.odds
+}
+
+// Dice that always land on one face, and remember how many sides each die had.
+type LoadedDice { face: Int, rolled: List<Int> = [] } where face >= 0
+
+LoadedDice is Dice {
+  fn below(edit self, sides: Int) -> Int fails nothing {
+    @rolled.push(sides)
+    @face % sides
+  }
+}
+
+pub fn roll_between(low: Int, high: Int, face: Int) -> (Int, List<Int>) {
+  require 0 <= face <= i128(high) - low < Int.max_value()
+
+  // One die is rolled, with one face for each number in the range, so each is equally likely.
+  claim result.0 == low + face and result.1 == [high - low + 1]
+
+  var loaded = LoadedDice { face }
+  number = loaded.between(low, high)
+  (number, loaded.rolled)
 }
 
 // What a caller learns about one outcome: its bounds on each side, and if it's listed as biased.
