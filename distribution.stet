@@ -175,9 +175,11 @@ internal spec fn total<T: Key>(weights: Map<T, Nat>) -> Int {
   weights.values().sum(weight => weight.value())
 }
 
-pub spec fn Odds.weight_of(self, outcome: T) -> Int {
-  if @weights.get(outcome) is some(weight) { weight.value() } else { 0 }
+internal spec fn weight_in<T: Key>(weights: Map<T, Nat>, outcome: T) -> Int {
+  if weights.get(outcome) is some(weight) { weight.value() } else { 0 }
 }
+
+pub spec fn Odds.weight_of(self, outcome: T) -> Int { weight_in(@weights, outcome) }
 
 // Whether the bounds run from an outcome's own weight to that plus all of the remainder.
 pub spec fn Odds.has_bounds(self, outcome: T, bounds: Bounds) -> Bool {

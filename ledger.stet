@@ -4,7 +4,7 @@
 // open sequence for each face of the next die. Sequences that are equally probable share a level,
 // so settling one only changes two counts, and big numbers are needed just once for each split.
 import big { Integer, Nat }
-import ./distribution { Odds, total }
+import ./distribution { Odds, total, weight_in }
 
 // Each of a level's sequences has the probability `weight` out of the ledger's whole.
 type Level<T: Key + Copy + Owned> { weight: Nat, open: i128, settled: Map<T, Size> = Map() }
@@ -15,19 +15,30 @@ internal type LevelId = Size
 // The level of the empty sequence, which is the only one that's open in a new ledger.
 internal const first_level: LevelId = 0
 
-internal type Ledger<T: Key + Copy + Owned> { whole: Nat, levels: List<Level<T>> }
+internal type Ledger<T: Key + Copy + Owned> { internal readonly whole: Nat, levels: List<Level<T>> }
   claim @whole.value() > 0
 
   // No probability is ever lost or counted twice.
   claim weight_of_all(@levels) == @whole.value()
 
 internal fn Ledger.new() -> Ledger<T> {
+  claim result.is_one_in(first_level, 1)
+  claim every outcome: T { result.weight_of(outcome) == 0 }
+
   one = Nat.from_u64(1)
   Ledger { whole: one, levels: [Level { weight: one, open: 1 }] }
 }
 
 // Records that one of a level's open sequences ends with this outcome.
 internal fn Ledger.settle(edit self, id: LevelId, outcome: T) {
+  // That outcome gains the probability of one sequence, and no other outcome gains or loses any.
+  claim every other: T {
+    @weight_of(other)
+      == (old self).weight_of(other) + if other == outcome { @weight_at(id) } else { 0 }
+  }
+
+  claim @whole == old @whole and @is_scaled(old self, 1)
+
   edit level = @levels[id]
   level.open -= 1
   level.settled.get_or_insert(outcome, 0) += 1
@@ -37,6 +48,13 @@ internal fn Ledger.settle(edit self, id: LevelId, outcome: T) {
 // level.
 internal fn Ledger.split(edit self, id: LevelId, sides: Int) -> LevelId {
   require sides >= 1
+
+  // The new sequences share the old one's probability equally, and no other probability changes.
+  claim @weight_at(result) * sides == @weight_at(id)
+  claim @is_scaled(old self, @growth(old self))
+  claim every outcome: T {
+    @weight_of(outcome) == (old self).weight_of(outcome) * @growth(old self)
+  }
 
   weight = @divide_weight(id, Nat.from_u64(u64(sides)))
   @levels[id].open -= 1
@@ -53,6 +71,10 @@ fn Ledger.divide_weight(edit self, id: LevelId, sides: Nat) -> Nat {
   require not sides.is_zero()
   claim @levels.size == old @levels.size
   claim id < @levels.size and result.value() * sides.value() == @levels[id].weight.value()
+  claim @is_scaled(old self, @growth(old self))
+  claim every outcome: T {
+    @weight_of(outcome) == (old self).weight_of(outcome) * @growth(old self)
+  }
 
   weight = @levels[id].weight
   if weight.div_rem(sides) is some(division) and division.remainder.is_zero() {
@@ -71,8 +93,16 @@ fn scale<T: Key + Copy + Owned>(edit levels: List<Level<T>>, factor: Nat) {
   }
 
   claim weight_of_all(levels) == weight_of_all(old levels) * factor.value()
+  claim every outcome: T {
+    credit_of_all(levels, outcome) == credit_of_all(old levels, outcome) * factor.value()
+  }
 
   for at in 0..levels.size {
+    invariant every outcome: T {
+      credit_of_all(levels[..at], outcome)
+        == credit_of_all((old levels)[..at], outcome) * factor.value()
+    }
+
     invariant weight_of_all(levels[..at]) == weight_of_all((old levels)[..at]) * factor.value()
 
     levels[at].weight = levels[at].weight.mul(factor)
@@ -82,9 +112,15 @@ fn scale<T: Key + Copy + Owned>(edit levels: List<Level<T>>, factor: Nat) {
 
 // Adds up the settled sequences by outcome. Those that are still open are the unexplored remainder.
 internal fn Ledger.odds(self) -> Odds<T> {
+  claim result.whole == @whole
+  claim every outcome: T { result.weight_of(outcome) == @weight_of(outcome) }
+
   var weights = Map<T, Nat>(), remainder = Nat.zero()
   for at, level in @levels {
     invariant total(weights) + remainder.value() == weight_of_all(@levels[..at])
+    invariant every outcome: T {
+      weight_in(weights, outcome) == credit_of_all(@levels[..at], outcome)
+    }
 
     add_settled(edit weights, level)
     remainder = remainder.add(level.weight.mul(Integer.from_i128(level.open).magnitude))
@@ -95,8 +131,16 @@ internal fn Ledger.odds(self) -> Odds<T> {
 
 fn add_settled<T: Key + Copy + Owned>(edit weights: Map<T, Nat>, level: Level<T>) {
   claim total(weights) == total(old weights) + level.weight.value() * level.settled.values().sum()
+  claim every outcome: T {
+    weight_in(weights, outcome) == weight_in(old weights, outcome) + credit(level, outcome)
+  }
 
   for outcome, count in level.settled {
+    invariant every other: T {
+      weight_in(weights, other)
+        == weight_in(old weights, other) + if _rest.has(other) { 0 } else { credit(level, other) }
+    }
+
     edit weight = weights.get_or_insert(outcome, Nat.zero())
     weight = weight.add(level.weight.mul(Nat.from_u64(u64(count))))
   }
@@ -109,4 +153,38 @@ spec fn level_weight<T: Key + Copy + Owned>(level: Level<T>) -> Int {
 
 spec fn weight_of_all<T: Key + Copy + Owned>(levels: [Level<T>]) -> Int {
   levels.sum(level => level_weight(level))
+}
+
+// The weight of the sequences that were settled with this outcome.
+internal spec fn Ledger.weight_of(self, outcome: T) -> Int { credit_of_all(@levels, outcome) }
+
+// The weight of each of a level's sequences, or 0 if there's no such level.
+internal spec fn Ledger.weight_at(self, id: Int) -> Int {
+  if 0 <= id < @levels.size { @levels[id].weight.value() } else { 0 }
+}
+
+// Whether each of a level's sequences has a probability of one in `count`.
+internal spec fn Ledger.is_one_in(self, id: Int, count: Int) -> Bool {
+  @weight_at(id) * count == @whole.value()
+}
+
+// How many times larger the whole is than it was.
+internal spec fn Ledger.growth(self, earlier: Ledger<T>) -> Int {
+  @whole.value() / earlier.whole.value()
+}
+
+// Whether the whole and each earlier level have grown alike, so that their probabilities are the
+// same.
+internal spec fn Ledger.is_scaled(self, earlier: Ledger<T>, factor: Int) -> Bool {
+  @whole.value() == earlier.whole.value() * factor
+    and every id in 0..earlier.levels.size { @weight_at(id) == earlier.weight_at(id) * factor }
+}
+
+// The weight of those of a level's sequences that were settled with this outcome.
+spec fn credit<T: Key + Copy + Owned>(level: Level<T>, outcome: T) -> Int {
+  level.weight.value() * (level.settled.get(outcome) else 0)
+}
+
+spec fn credit_of_all<T: Key + Copy + Owned>(levels: [Level<T>], outcome: T) -> Int {
+  levels.sum(level => credit(level, outcome))
 }
