@@ -57,15 +57,12 @@ pub Exploration<T: Key + Copy + Owned + Shown> is Shown {
   }
 }
 
-// A fork whose faces haven't been tried. `level` is that of the sequence which reached it.
-data Untried { fork: ForkId, level: LevelId }
-
 unique type Search<T: Key + Copy + Owned> {
   budget: Budget,
   effort: Effort = Effort {},
   probe: Probe = Probe.new(),
   tree: Tree = Tree.new(),
-  frontier: Frontier<Untried> = Frontier.new(),
+  frontier: Frontier<ForkId> = Frontier.new(),
   ledger: Ledger<T>,
   examples: Map<T, Sequence> = Map(),
 }
@@ -101,14 +98,14 @@ fn Search.try_all<T: Key + Copy + Owned, E>(
   // A longer sequence is never more probable than its beginning, so the group in hand can be
   // finished before any fork that it reaches.
   while @frontier.pop() is some(group) {
-    for untried in group.items {
-      Fork { reached_by, sides } = @tree.fork(untried.fork)
-      level = @ledger.split(untried.level, sides)
+    for fork in group.items {
+      Fork { reached_by, level: parent, sides, .. } = @tree.fork(fork)
+      level = @ledger.split(parent, sides)
       @probe.script = @tree.rolls(reached_by)
       for face in 0..sides {
         if not @spend() { return }
         @probe.script.push(Roll { sides, face })
-        @try_sequence(:after(untried.fork, face), level, group.one_in, function)
+        @try_sequence(:after(fork, face), level, group.one_in, function)
         _ = @probe.script.pop()
       }
     }
@@ -138,13 +135,14 @@ fn Search.try_sequence<T: Key + Copy + Owned, E>(
     :outcome(outcome) => {
       // No other run would go this far, so a changing outcome is only seen by running it again.
       @probe.confirm(outcome, function)
+      @tree.use(sequence)
       @ledger.settle(level, outcome)
       _ = @examples.get_or_insert(outcome, sequence)
     }
     :wants(_) if @probe.script.size >= @budget.max_rolls => @effort.hit_max_rolls = true
     :wants(sides) => {
-      fork = @tree.add(Fork { reached_by: sequence, sides })
-      @frontier.add(one_in.mul(Nat.from_u64(u64(sides))), Untried { fork, level })
+      fork = @tree.add(sequence, level, sides)
+      @frontier.add(one_in.mul(Nat.from_u64(u64(sides))), fork)
     }
   }
 }

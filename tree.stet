@@ -1,5 +1,6 @@
 // The sequences of rolls that a search has reached. They share their beginnings, so each takes the
 // same room however long it is.
+import ./ledger { LevelId }
 import ./probe { Roll }
 
 internal type ForkId = Size
@@ -7,27 +8,110 @@ internal type ForkId = Size
 // A sequence of rolls, named by the last of them.
 internal type Sequence = empty | after(ForkId, Int)
 
-// A point at which the function rolls a die.
-internal data Fork { reached_by: Sequence, sides: Int }
+// A point at which the function rolls a die. `level` is that of the sequence which reached it, and
+// no face from `unused_from` up has yet ended or forked.
+internal data Fork { reached_by: Sequence, level: LevelId, sides: Int, unused_from: Int = 0 }
+  where 0 <= unused_from <= sides
 
-internal type Tree { forks: List<Fork> = [] }
+// `paths` has the rolls that reach each fork.
+internal type Tree {
+  internal readonly forks: List<Fork> = [],
+  is_root_used: Bool = false,
+  internal readonly paths: ProofOnly<List<List<Roll>>> = proof_only([]),
+}
+  claim @paths.size == @forks.size
+  claim every id, fork in @forks {
+    @is_used(fork.reached_by) and @paths[id] == @path(fork.reached_by)
+  }
+  // No two forks are reached by the same rolls.
+  claim every id, path in @paths {
+    every earlier in 0..id { @paths[earlier] != path }
+  }
 
-internal fn Tree.new() -> Tree { Tree {} }
+internal fn Tree.new() -> Tree {
+  claim result.forks.is_empty()
 
-internal fn Tree.add(edit self, fork: Fork) -> ForkId {
-  @forks.push(fork)
+  Tree {}
+}
+
+// Marks a sequence as one that has ended or forked. That mustn't happen twice, or its probability
+// would be counted twice, so a fork's faces are used in order.
+internal fn Tree.use(edit self, sequence: Sequence) {
+  claim not (old self).is_used(sequence) and @is_used(sequence)
+  claim @extends(old self) and @forks.size == old @forks.size
+
+  match sequence {
+    :empty => {
+      if @is_root_used { panic("the empty sequence is only used once") }
+      @is_root_used = true
+    }
+    :after(id, face) => {
+      if face < @forks[id].unused_from { panic("each face is only used once") }
+      @forks[id].unused_from = face + 1
+    }
+  }
+}
+
+internal fn Tree.add(edit self, reached_by: Sequence, level: LevelId, sides: Int) -> ForkId {
+  claim @extends(old self) and result == old @forks.size and @forks.size == result + 1
+  claim @paths[result] == (old self).path(reached_by) and @forks[result].level == level
+
+  @use(reached_by)
+  spec path = @path(reached_by)
+  prove every id, other in @paths { other != path } by {
+    paths_differ(self, @forks[id].reached_by, reached_by)
+  }
+
+  @forks.push(Fork { reached_by, level, sides })
+  @paths = proof_only(@paths + [path])
   @forks.size - 1
 }
 
 internal fn Tree.fork(self, id: ForkId) -> Fork { @forks[id] }
 
 internal fn Tree.rolls(self, sequence: Sequence) -> List<Roll> {
+  claim result == @path(sequence)
+
   var rolls = List<Roll>(), rest = sequence
   while rest is :after(id, face) {
+    invariant @path(rest) + rolls.reversed() == @path(sequence)
+
     rolls.push(Roll { sides: @forks[id].sides, face })
     rest = @forks[id].reached_by
   }
 
   rolls.reverse()
   rolls
+}
+
+internal spec fn Tree.is_used(self, sequence: Sequence) -> Bool {
+  match sequence {
+    :empty => @is_root_used
+    :after(id, face) => id < @forks.size and 0 <= face < @forks[id].unused_from
+  }
+}
+
+// The rolls of a sequence, or an empty list if the tree has no such sequence.
+internal spec fn Tree.path(self, sequence: Sequence) -> [Roll] {
+  :after(id, face) = sequence else return []
+  if id >= min(@forks.size, @paths.size) or not 0 <= face < @forks[id].sides { return [] }
+  @paths[id] + [Roll { sides: @forks[id].sides, face }]
+}
+
+// Whether all that an earlier tree had is still here, and unchanged.
+internal spec fn Tree.extends(self, earlier: Tree) -> Bool {
+  earlier.forks.size <= @forks.size
+    and (every id, fork in earlier.forks {
+      @paths[id] == earlier.paths[id]
+        and @forks[id].sides == fork.sides
+        and @forks[id].level == fork.level
+        and @forks[id].unused_from >= fork.unused_from
+    })
+    and (@is_root_used or not earlier.is_root_used)
+}
+
+internal proof fn paths_differ(tree: Tree, first: Sequence, second: Sequence) {
+  claim if tree.is_used(first) and tree.is_used(second) and first != second {
+    tree.path(first) != tree.path(second)
+  }
 }
