@@ -24,6 +24,7 @@ internal type Ledger<T: Key + Copy + Owned> { internal readonly whole: Nat, leve
 internal fn Ledger.new() -> Ledger<T> {
   claim result.is_one_in(first_level, 1)
   claim every outcome: T { result.weight_of(outcome) == 0 }
+  claim result.open_weight() == result.whole.value()
 
   one = Nat.from_u64(1)
   Ledger { whole: one, levels: [Level { weight: one, open: 1 }] }
@@ -37,6 +38,7 @@ internal fn Ledger.settle(edit self, id: LevelId, outcome: T) {
       == (old self).weight_of(other) + if other == outcome { @weight_at(id) } else { 0 }
   }
 
+  claim @open_weight() == (old self).open_weight() - @weight_at(id)
   claim @whole == old @whole and @is_scaled(old self, 1)
 
   edit level = @levels[id]
@@ -52,6 +54,7 @@ internal fn Ledger.split(edit self, id: LevelId, sides: Int) -> LevelId {
   // The new sequences share the old one's probability equally, and no other probability changes.
   claim @weight_at(result) * sides == @weight_at(id)
   claim @is_scaled(old self, @growth(old self))
+  claim @open_weight() == (old self).open_weight() * @growth(old self)
   claim every outcome: T {
     @weight_of(outcome) == (old self).weight_of(outcome) * @growth(old self)
   }
@@ -72,6 +75,7 @@ fn Ledger.divide_weight(edit self, id: LevelId, sides: Nat) -> Nat {
   claim @levels.size == old @levels.size
   claim id < @levels.size and result.value() * sides.value() == @levels[id].weight.value()
   claim @is_scaled(old self, @growth(old self))
+  claim @open_weight() == (old self).open_weight() * @growth(old self)
   claim every outcome: T {
     @weight_of(outcome) == (old self).weight_of(outcome) * @growth(old self)
   }
@@ -93,6 +97,7 @@ fn scale<T: Key + Copy + Owned>(edit levels: List<Level<T>>, factor: Nat) {
   }
 
   claim weight_of_all(levels) == weight_of_all(old levels) * factor.value()
+  claim open_weight_of_all(levels) == open_weight_of_all(old levels) * factor.value()
   claim every outcome: T {
     credit_of_all(levels, outcome) == credit_of_all(old levels, outcome) * factor.value()
   }
@@ -103,6 +108,8 @@ fn scale<T: Key + Copy + Owned>(edit levels: List<Level<T>>, factor: Nat) {
         == credit_of_all((old levels)[..at], outcome) * factor.value()
     }
 
+    invariant open_weight_of_all(levels[..at])
+      == open_weight_of_all((old levels)[..at]) * factor.value()
     invariant weight_of_all(levels[..at]) == weight_of_all((old levels)[..at]) * factor.value()
 
     levels[at].weight = levels[at].weight.mul(factor)
@@ -112,11 +119,12 @@ fn scale<T: Key + Copy + Owned>(edit levels: List<Level<T>>, factor: Nat) {
 
 // Adds up the settled sequences by outcome. Those that are still open are the unexplored remainder.
 internal fn Ledger.odds(self) -> Odds<T> {
-  claim result.whole == @whole
+  claim result.whole == @whole and result.remainder.value() == @open_weight()
   claim every outcome: T { result.weight_of(outcome) == @weight_of(outcome) }
 
   var weights = Map<T, Nat>(), remainder = Nat.zero()
   for at, level in @levels {
+    invariant remainder.value() == open_weight_of_all(@levels[..at])
     invariant total(weights) + remainder.value() == weight_of_all(@levels[..at])
     invariant every outcome: T {
       weight_in(weights, outcome) == credit_of_all(@levels[..at], outcome)
@@ -158,6 +166,9 @@ spec fn weight_of_all<T: Key + Copy + Owned>(levels: [Level<T>]) -> Int {
 // The weight of the sequences that were settled with this outcome.
 internal spec fn Ledger.weight_of(self, outcome: T) -> Int { credit_of_all(@levels, outcome) }
 
+// The weight of the sequences that are still open.
+internal spec fn Ledger.open_weight(self) -> Int { open_weight_of_all(@levels) }
+
 // The weight of each of a level's sequences, or 0 if there's no such level.
 internal spec fn Ledger.weight_at(self, id: Int) -> Int {
   if 0 <= id < @levels.size { @levels[id].weight.value() } else { 0 }
@@ -187,4 +198,8 @@ spec fn credit<T: Key + Copy + Owned>(level: Level<T>, outcome: T) -> Int {
 
 spec fn credit_of_all<T: Key + Copy + Owned>(levels: [Level<T>], outcome: T) -> Int {
   levels.sum(level => credit(level, outcome))
+}
+
+spec fn open_weight_of_all<T: Key + Copy + Owned>(levels: [Level<T>]) -> Int {
+  levels.sum(level => level.weight.value() * level.open)
 }

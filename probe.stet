@@ -49,7 +49,7 @@ pub type RunStopped { sides: Int }
 
 // The dice that a search supplies. They can't be copied, since a copy would repeat their rolls.
 pub unique type Probe {
-  internal script: List<Roll> = [],
+  script: List<Roll> = [],
   used: Size = 0,
   unscripted_sides: Int? = none,
   spare: random.Rng,
@@ -76,9 +76,10 @@ internal fn Probe.new() -> Probe { Probe { spare: random.new(0) } }
 // before. If it fails there, so does this.
 internal fn Probe.discover<T: Owned, E>(
   edit self,
+  script: [Roll],
   function: fn(edit Probe) -> T fails RunStopped | E,
 ) -> Ending<T> fails Unrepeatable | E {
-  ending = @run(function) catch failure {
+  ending = @run(script, function) catch failure {
     @check_script(:failed)
     fail failure
   }
@@ -90,20 +91,25 @@ internal fn Probe.discover<T: Owned, E>(
 // Checks that the function still returns `outcome` after the script.
 internal fn Probe.confirm<T: Equal + Owned, E>(
   edit self,
+  script: [Roll],
   outcome: T,
   function: fn(edit Probe) -> T fails RunStopped | E,
 ) fails Unrepeatable {
-  ending: Ending<T>? = @run(function) catch _ { none }
+  ending: Ending<T>? = @run(script, function) catch _ { none }
   second = ending?.behavior() else :failed
   @check_script(second)
   if ending is some(:outcome(again)) and again == outcome { return }
-  fail Unrepeatable { rolls: faces(@script), first: :returned, second }
+  fail Unrepeatable { rolls: faces(script), first: :returned, second }
 }
 
 fn Probe.run<T: Owned, E>(
   edit self,
+  script: [Roll],
   function: fn(edit Probe) -> T fails RunStopped | E,
 ) -> Ending<T> fails E {
+  // The function may do anything to the dice that it's lent, so they only get a copy of the script.
+  @script.clear()
+  @script.extend(script)
   @used = 0
   @unscripted_sides = none
   outcome = function(edit self) catch failure {

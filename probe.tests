@@ -1,11 +1,7 @@
 type Broken {}
 
-// Returns a probe whose script is a 4 on a six-sided die, and then a 1 on a coin.
-fn scripted() -> Probe {
-  var probe = Probe.new()
-  probe.script = [Roll { sides: 6, face: 4 }, Roll { sides: 2, face: 1 }]
-  probe
-}
+// A 4 on a six-sided die, and then a 1 on a coin.
+const script: List<Roll> = [Roll { sides: 6, face: 4 }, Roll { sides: 2, face: 1 }]
 
 // Rolls these dice, and then fails or returns their total.
 fn roll_all(edit dice: any Dice, sides: [Int], is_broken: Bool = false) -> Int {
@@ -16,15 +12,15 @@ fn roll_all(edit dice: any Dice, sides: [Int], is_broken: Bool = false) -> Int {
 }
 
 test "a probe finds what follows its script" {
-  var probe = scripted()
-  expect probe.discover((edit dice) => roll_all(edit dice, [6, 2])) == :outcome(5)
-  expect probe.discover((edit dice) => roll_all(edit dice, [6, 2, 9, 3])) == :wants(9)
-  expect probe.discover((edit dice) => roll_all(edit dice, [6, 2], true)) fails Broken {}
+  var probe = Probe.new()
+  expect probe.discover(script, (edit dice) => roll_all(edit dice, [6, 2])) == :outcome(5)
+  expect probe.discover(script, (edit dice) => roll_all(edit dice, [6, 2, 9, 3])) == :wants(9)
+  expect probe.discover(script, (edit dice) => roll_all(edit dice, [6, 2], true)) fails Broken {}
 }
 
 fn change(sides: [Int], is_broken: Bool) -> Text {
-  var probe = scripted()
-  probe.confirm(5, (edit dice) => roll_all(edit dice, sides, is_broken)) catch problem {
+  var probe = Probe.new()
+  probe.confirm(script, 5, (edit dice) => roll_all(edit dice, sides, is_broken)) catch problem {
     return "{problem}".trim_prefix("unrepeatable: after the rolls ")
   }
 
@@ -41,8 +37,8 @@ test change {
 }
 
 test "a different outcome is unrepeatable" {
-  var probe = scripted()
-  expect probe.confirm(3, (edit dice) => roll_all(edit dice, [6, 2])) fails Unrepeatable {
+  var probe = Probe.new()
+  expect probe.confirm(script, 3, (edit dice) => roll_all(edit dice, [6, 2])) fails Unrepeatable {
     rolls: [4, 1],
     first: :returned,
     second: :returned,
@@ -53,18 +49,17 @@ test "a different outcome is unrepeatable" {
 }
 
 test "leaving the script is unrepeatable, even on the way to something new" {
-  var probe = scripted()
+  var probe = Probe.new()
   (sides, is_broken, second) = each<(List<Int>, Bool, Behavior)>(
     ([6, 3], false, :rolled(3)),
     ([6], false, :returned),
     ([6], true, :failed),
   )
 
-  expect probe.discover((edit dice) => roll_all(edit dice, sides, is_broken)) fails Unrepeatable {
-    rolls: [4],
-    first: :rolled(2),
-    second: seen,
-  } and seen == second
+  expect probe.discover(
+    script,
+    (edit dice) => roll_all(edit dice, sides, is_broken),
+  ) fails Unrepeatable { rolls: [4], first: :rolled(2), second: seen } and seen == second
 }
 
 fn stubborn(edit dice: any Dice) -> Int {
@@ -74,10 +69,11 @@ fn stubborn(edit dice: any Dice) -> Int {
 }
 
 test "a function can't hide that its run was stopped" {
-  var probe = scripted()
-  expect probe.discover((edit dice) => roll_all(edit dice, [6, 2, 9]) catch _ { -1 }) == :wants(9)
-  expect probe.discover((edit dice) => stubborn(edit dice)) == :wants(9)
-  expect probe.discover((edit dice) => {
+  var probe = Probe.new()
+  expect probe.discover(script, (edit dice) => roll_all(edit dice, [6, 2, 9]) catch _ { -1 })
+    == :wants(9)
+  expect probe.discover(script, (edit dice) => stubborn(edit dice)) == :wants(9)
+  expect probe.discover(script, (edit dice) => {
     roll_all(edit dice, [6, 2, 9]) catch _ { fail Broken {} }
   }) == :wants(9)
 }

@@ -1,11 +1,15 @@
 // Runs a function on each sequence of rolls, with the most probable first.
 import big { Nat }
+import ./account {
+  Finished, accounts_for, are_distinct, are_whole, combinations, share_is, share_of, share_of_all,
+  shares_scale,
+}
 import ./decimals { decimal }
 import ./distribution { Odds }
 import ./frontier { Frontier }
 import ./ledger { Ledger, LevelId, first_level }
 import ./probe { Probe, Roll, RunStopped, Unrepeatable, faces }
-import ./tree { Fork, ForkId, Sequence, Tree }
+import ./tree { Fork, ForkId, Sequence, Tree, paths_differ }
 
 // How far a search may go. What lies beyond either limit becomes the unexplored remainder.
 pub data Budget {
@@ -28,10 +32,21 @@ pub type Exploration<T: Key + Copy + Owned> {
   pub readonly effort: Effort,
   examples: Map<T, Sequence>,
   tree: Tree,
+  // Each run that ended with an outcome.
+  internal readonly runs: ProofOnly<List<Finished<T>>>,
 }
+  claim accounts_for(@runs, @odds)
+  claim are_examples(@examples, @tree, @runs)
 
 // Returns the most probable rolls that lead to an outcome, or none if the outcome wasn't seen.
 pub fn Exploration.example(self, outcome: T) -> List<Int>? {
+  claim (result is not none) == any run in @runs { run.outcome == outcome }
+  claim if result is some(example) {
+    any run in @runs {
+      run.outcome == outcome and example == run.rolls.map(roll => roll.face)
+    }
+  }
+
   faces(@tree.rolls(try @examples.get(outcome)))
 }
 
@@ -65,6 +80,37 @@ unique type Search<T: Key + Copy + Owned> {
   frontier: Frontier<ForkId> = Frontier.new(),
   ledger: Ledger<T>,
   examples: Map<T, Sequence> = Map(),
+  // The runs that have been settled, and the name of each one's sequence.
+  runs: ProofOnly<List<Finished<T>>> = proof_only([]),
+  settled: ProofOnly<List<Sequence>> = proof_only([]),
+}
+  // The ledger has credited each of those runs once, with the probability of its rolls.
+  claim are_whole(@runs, @ledger.whole.value())
+  claim every outcome: T {
+    @ledger.weight_of(outcome) == share_of(@runs, outcome, @ledger.whole.value())
+  }
+  claim @ledger.open_weight() == @ledger.whole.value() - share_of_all(@runs, @ledger.whole.value())
+  claim every id, fork in @tree.forks {
+    @ledger.is_one_in(fork.level, combinations(@tree.paths[id]))
+  }
+  claim are_distinct(@runs) and are_named(@runs, @settled, @tree)
+  claim are_examples(@examples, @tree, @runs)
+
+// Whether each run has the rolls of the sequence that's named beside it, which is used up.
+spec fn are_named<T: Owned>(runs: [Finished<T>], names: [Sequence], tree: Tree) -> Bool {
+  runs.size == names.size
+    and every at, name in names { tree.is_used(name) and tree.path(name) == runs[at].rolls }
+}
+
+// Whether each outcome that was seen has an example, which is one of the runs that ended with it.
+spec fn are_examples<T: Key + Copy + Owned>(
+  examples: Map<T, Sequence>,
+  tree: Tree,
+  runs: [Finished<T>],
+) -> Bool {
+  (every run in runs { examples.has(run.outcome) }) and every outcome, sequence in examples {
+    tree.is_used(sequence) and runs.has(Finished { rolls: tree.path(sequence), outcome })
+  }
 }
 
 internal fn explore<T: Key + Copy + Owned, E>(
@@ -76,8 +122,7 @@ internal fn explore<T: Key + Copy + Owned, E>(
 
   // A function whose hidden state changes slowly can pass the check that follows each run.
   for outcome, sequence in search.examples {
-    search.probe.script = search.tree.rolls(sequence)
-    search.probe.confirm(outcome, function)
+    search.probe.confirm(search.tree.rolls(sequence), outcome, function)
   }
 
   Exploration {
@@ -85,6 +130,7 @@ internal fn explore<T: Key + Copy + Owned, E>(
     effort: search.effort,
     examples: take search.examples,
     tree: take search.tree,
+    runs: search.runs,
   }
 }
 
@@ -92,21 +138,27 @@ fn Search.try_all<T: Key + Copy + Owned, E>(
   edit self,
   function: fn(edit Probe) -> T fails RunStopped | E,
 ) fails Unrepeatable | E {
+  proved require @ledger.is_one_in(first_level, 1)
+
   if not @spend() { return }
-  @try_sequence(:empty, first_level, Nat.from_u64(1), function)
+  @try_sequence(:empty, [], first_level, Nat.from_u64(1), function)
 
   // A longer sequence is never more probable than its beginning, so the group in hand can be
   // finished before any fork that it reaches.
   while @frontier.pop() is some(group) {
     for fork in group.items {
-      Fork { reached_by, level: parent, sides, .. } = @tree.fork(fork)
-      level = @ledger.split(parent, sides)
-      @probe.script = @tree.rolls(reached_by)
+      Fork { reached_by, sides, .. } = @tree.fork(fork)
+      level = @split(fork)
+      var script = @tree.rolls(reached_by)
       for face in 0..sides {
+        invariant fork < @tree.forks.size and @tree.forks[fork].sides == sides
+        invariant script == @tree.paths[fork]
+        invariant @ledger.is_one_in(level, combinations(@tree.paths[fork]) * sides)
+
         if not @spend() { return }
-        @probe.script.push(Roll { sides, face })
-        @try_sequence(:after(fork, face), level, group.one_in, function)
-        _ = @probe.script.pop()
+        script.push(Roll { sides, face })
+        @try_sequence(:after(fork, face), script, level, group.one_in, function)
+        _ = script.pop()
       }
     }
   }
@@ -123,26 +175,75 @@ fn Search.spend(edit self) -> Bool {
   true
 }
 
-// Runs the function on the probe's script, which holds the rolls of `sequence`.
+// Runs the function on `script`, which holds the rolls of `sequence`.
 fn Search.try_sequence<T: Key + Copy + Owned, E>(
   edit self,
   sequence: Sequence,
+  script: [Roll],
   level: LevelId,
   one_in: Nat,
   function: fn(edit Probe) -> T fails RunStopped | E,
 ) fails Unrepeatable | E {
-  match @probe.discover(function) {
+  proved require script == @tree.path(sequence) and @has_level(sequence, level)
+  claim @tree.extends(old @tree)
+  claim @ledger.weight_at(level) == (old @ledger).weight_at(level)
+    and @ledger.whole == old @ledger.whole
+
+  match @probe.discover(script, function) {
     :outcome(outcome) => {
       // No other run would go this far, so a changing outcome is only seen by running it again.
-      @probe.confirm(outcome, function)
-      @tree.use(sequence)
-      @ledger.settle(level, outcome)
-      _ = @examples.get_or_insert(outcome, sequence)
+      @probe.confirm(script, outcome, function)
+      @settle(sequence, level, outcome)
     }
-    :wants(_) if @probe.script.size >= @budget.max_rolls => @effort.hit_max_rolls = true
+    :wants(_) if script.size >= @budget.max_rolls => @effort.hit_max_rolls = true
     :wants(sides) => {
-      fork = @tree.add(sequence, level, sides)
+      fork = @add_fork(sequence, level, sides)
       @frontier.add(one_in.mul(Nat.from_u64(u64(sides))), fork)
     }
   }
+}
+
+// Records that a sequence ends with this outcome.
+fn Search.settle(edit self, sequence: Sequence, level: LevelId, outcome: T) {
+  proved require @has_level(sequence, level)
+  claim @runs == old @runs + [Finished { rolls: @tree.path(sequence), outcome }]
+  claim @tree.extends(old @tree)
+  claim @ledger.weight_at(level) == (old @ledger).weight_at(level)
+    and @ledger.whole == old @ledger.whole
+
+  proof share_is(@tree.path(sequence), @ledger.whole.value(), @ledger.weight_at(level))
+  @tree.use(sequence)
+  prove every at, run in @runs { run.rolls != @tree.path(sequence) } by {
+    paths_differ(@tree, @settled[at], sequence)
+  }
+
+  @ledger.settle(level, outcome)
+  _ = @examples.get_or_insert(outcome, sequence)
+  @runs = proof_only(@runs + [Finished { rolls: @tree.path(sequence), outcome }])
+  @settled = proof_only(@settled + [sequence])
+}
+
+// Records that a sequence is followed by another roll.
+fn Search.add_fork(edit self, sequence: Sequence, level: LevelId, sides: Int) -> ForkId {
+  proved require @has_level(sequence, level)
+  claim @tree.extends(old @tree)
+
+  @tree.add(sequence, level, sides)
+}
+
+// Opens a sequence for each of a fork's faces, and returns their level.
+fn Search.split(edit self, id: ForkId) -> LevelId {
+  claim id < @tree.forks.size
+    and @ledger.is_one_in(result, combinations(@tree.paths[id]) * @tree.forks[id].sides)
+
+  spec before = @ledger
+  fork = @tree.fork(id)
+  level = @ledger.split(fork.level, fork.sides)
+  proof shares_scale(@runs, before.whole.value(), @ledger.growth(before))
+  level
+}
+
+// Whether a level has the probability of this sequence.
+spec fn Search.has_level(self, sequence: Sequence, level: LevelId) -> Bool {
+  @ledger.is_one_in(level, combinations(@tree.path(sequence)))
 }

@@ -1,0 +1,66 @@
+// Says what a search's odds are made of, in terms of the runs that it saw end. Only proofs use
+// this.
+import ./distribution { Odds }
+import ./probe { Roll }
+
+// The function was run on these rolls, and returned this outcome.
+internal spec data Finished<T: Owned> { rolls: List<Roll>, outcome: T }
+
+// How many ways these dice could have fallen. The probability of the rolls is one in that many.
+internal spec fn combinations(rolls: [Roll]) -> Int {
+  claim result >= 1
+
+  last = rolls.last() else return 1
+  combinations(rolls[..rolls.size - 1]) * last.sides
+}
+
+// Whether each outcome has exactly the probability of the runs that ended with it, the remainder is
+// what those leave, and no sequence is counted twice.
+internal spec fn accounts_for<T: Key + Copy + Owned>(runs: [Finished<T>], odds: Odds<T>) -> Bool {
+  whole = odds.whole.value()
+  are_distinct(runs)
+    and are_whole(runs, whole)
+    and (every outcome: T { odds.weight_of(outcome) == share_of(runs, outcome, whole) })
+    and odds.remainder.value() == whole - share_of_all(runs, whole)
+}
+
+internal spec fn are_distinct<T: Owned>(runs: [Finished<T>]) -> Bool {
+  every at, run in runs {
+    every earlier in 0..at { runs[earlier].rolls != run.rolls }
+  }
+}
+
+// Whether each run's probability is a whole number of parts out of `whole`.
+internal spec fn are_whole<T: Owned>(runs: [Finished<T>], whole: Int) -> Bool {
+  every run in runs { share(run.rolls, whole) * combinations(run.rolls) == whole }
+}
+
+internal spec fn share(rolls: [Roll], whole: Int) -> Int { whole / combinations(rolls) }
+
+internal spec fn share_of<T: Key + Owned>(runs: [Finished<T>], outcome: T, whole: Int) -> Int {
+  runs.sum(run => if run.outcome == outcome { share(run.rolls, whole) } else { 0 })
+}
+
+internal spec fn share_of_all<T: Owned>(runs: [Finished<T>], whole: Int) -> Int {
+  runs.sum(run => share(run.rolls, whole))
+}
+
+internal proof fn shares_scale<T: Key + Owned>(runs: [Finished<T>], whole: Int, factor: Int) {
+  require are_whole(runs, whole)
+  claim are_whole(runs, whole * factor)
+  claim share_of_all(runs, whole * factor) == share_of_all(runs, whole) * factor
+  claim every outcome: T {
+    share_of(runs, outcome, whole * factor) == share_of(runs, outcome, whole) * factor
+  }
+
+  prove every run in runs {
+    share(run.rolls, whole * factor) == share(run.rolls, whole) * factor
+  } by {
+    share_is(run.rolls, whole * factor, share(run.rolls, whole) * factor)
+  }
+}
+
+internal proof fn share_is(rolls: [Roll], whole: Int, weight: Int) {
+  require weight * combinations(rolls) == whole
+  claim share(rolls, whole) == weight
+}
