@@ -98,3 +98,9 @@ pub spec fn Fraction.is_sum(self, first: Fraction, second: Fraction) -> Bool {
   (c, d) = (second.numerator.value(), second.denominator.value())
   @is_ratio(a * d + c * b, b * d)
 }
+
+// Two fractions compare as any other ratios with the same values do.
+internal proof fn ratios_compare(left: Fraction, a: Int, b: Int, right: Fraction, c: Int, d: Int) {
+  require left.is_ratio(a, b), right.is_ratio(c, d), b > 0, d > 0
+  claim left.is_below(right) == (a * d < c * b)
+}

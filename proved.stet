@@ -1,10 +1,15 @@
 // This file is only here for its proofs, which are about what a caller sees through several calls.
-part proofs/ratios
+part truth, proofs/pruning, proofs/ratios
 
+import ./account {
+  Finished, are_distinct, are_whole, combinations, share, share_is, share_of, share_of_all,
+  shares_scale,
+}
 import ./dice { Dice }
 import ./distribution { Bounds, Odds, are_apart, is_above, is_both_remainders }
-import ./fraction { Fraction }
-import ./odds { Budget }
+import ./fraction { Fraction, ratios_compare }
+import ./odds { Budget, Exploration }
+import ./probe { Roll }
 
 // A generic function is proved for the types and closures that it's given, so this gives the search
 // one, and follows its answer out to the caller.

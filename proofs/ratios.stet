@@ -77,12 +77,6 @@ proof fn excess_of_ratios(
   prove excess(upper, lower, margin) * whole == (a - b - c) * denominators
 }
 
-// Two fractions compare as any other ratios with the same values do.
-proof fn ratios_compare(left: Fraction, a: Int, b: Int, right: Fraction, c: Int, d: Int) {
-  require left.is_ratio(a, b), right.is_ratio(c, d), b > 0, d > 0
-  claim left.is_below(right) == (a * d < c * b)
-}
-
 proof fn at_most_is_transitive(low: Fraction, middle: Fraction, high: Fraction) {
   claim if not middle.is_below(low) and not high.is_below(middle) { not high.is_below(low) }
 }
