@@ -57,6 +57,15 @@ pub unique type Probe {
 
 pub Probe is Dice {
   fn below(edit self, sides: Int) -> Int fails RunStopped {
+    // A run gets the script's faces in order, until it asks for a die that isn't the script's next.
+    spec next = if old @unscripted_sides is none { (old @script).get(old @used) } else { none }
+    claim @script == old @script
+    claim if next is some(roll) and roll.sides == sides {
+      succeeds and result == roll.face and @used == old @used + 1 and @unscripted_sides is none
+    } else {
+      @used == old @used and @unscripted_sides is not none
+    }
+
     // The function caught RunStopped, so what it does now is ignored. Random rolls let a retry loop
     // end as it would with real dice.
     if @unscripted_sides is not none { return @spare.below(sides) }
@@ -95,6 +104,13 @@ internal fn Probe.confirm<T: Equal + Owned, E>(
   outcome: T,
   function: fn(edit Probe) -> T fails RunStopped | E,
 ) fails Unrepeatable {
+  claim if succeeds { @used >= @script.size and @unscripted_sides is none }
+  claim if succeeds {
+    any Probe.run<T>(_, rolls) returned ending {
+      rolls == script and ending is :outcome(again) and again == outcome
+    }
+  } except [function]
+
   ending: Ending<T>? = @run(script, function) catch _ { none }
   second = ending?.behavior() else :failed
   @check_script(second)

@@ -117,6 +117,8 @@ internal fn explore<T: Key + Copy + Owned, E>(
   function: fn(edit Probe) -> T fails RunStopped | E,
   budget: Budget,
 ) -> Exploration<T> fails Unrepeatable | E {
+  claim never uses Search.settle except [Search.try_sequence, function]
+
   var search = Search<T> { budget, ledger: Ledger.new() }
   search.try_all(function)
 
@@ -188,6 +190,14 @@ fn Search.try_sequence<T: Key + Copy + Owned, E>(
   claim @tree.extends(old @tree)
   claim @ledger.weight_at(level) == (old @ledger).weight_at(level)
     and @ledger.whole == old @ledger.whole
+
+  // A run is only counted once the function has been seen to repeat it.
+  claim before Search<T>.settle(_, settled, _, given) {
+    settled == sequence
+      and last Probe.confirm<T>(_, rolls, outcome) returned _
+      and rolls == script
+      and outcome == given
+  } except [function]
 
   match @probe.discover(script, function) {
     :outcome(outcome) => {
