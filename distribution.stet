@@ -102,6 +102,11 @@ pub BadTarget is Shown {
 
 // Returns a target in which each of these outcomes is equally likely.
 pub fn Odds.uniform(outcomes: [T]) -> Odds<T> fails BadTarget {
+  claim succeeds
+    == (outcomes.size > 0 and every at, outcome in outcomes {
+      every earlier in 0..at { outcomes[earlier] != outcome }
+    })
+
   claim if succeeds { result.is_exact() and result.whole.value() == outcomes.size }
   claim if succeeds {
     every outcome in outcomes { result.weight_of(outcome) == 1 }
@@ -112,6 +117,10 @@ pub fn Odds.uniform(outcomes: [T]) -> Odds<T> fails BadTarget {
 
 // Returns a target in which each outcome's probability is in proportion to its weight.
 pub fn Odds.weighted(weights: [(T, Int)]) -> Odds<T> fails BadTarget {
+  claim succeeds
+    == (has_no_repeats(weights)
+      and weights.all(pair => pair.1 >= 0)
+      and weights.sum(pair => pair.1) > 0)
   claim if succeeds {
     result.is_exact() and result.whole.value() == weights.sum(pair => pair.1)
   }
@@ -147,6 +156,7 @@ pub fn Odds.exactly(probabilities: [(T, Fraction)]) -> Odds<T> fails BadTarget {
 }
 
 fn in_proportion<T: Key + Copy + Owned>(listed: [(T, Nat)]) -> Odds<T> fails BadTarget {
+  claim succeeds == (has_no_repeats(listed) and listed.sum(pair => pair.1.value()) > 0)
   claim if succeeds {
     result.is_exact() and result.whole.value() == listed.sum(pair => pair.1.value())
   }
@@ -160,6 +170,10 @@ fn in_proportion<T: Key + Copy + Owned>(listed: [(T, Nat)]) -> Odds<T> fails Bad
     invariant total(weights) == whole.value()
     invariant whole.value() == listed[..at].sum(pair => pair.1.value())
     invariant every done in 0..at { weights.get(listed[done].0) == listed[done].1 }
+    invariant has_no_repeats(listed[..at])
+    invariant every key, _ in weights {
+      any done in 0..at { listed[done].0 == key }
+    }
 
     // A repeat could be a slip, or be meant to count twice, and a guess would change the verdict.
     if weights.has(outcome) { fail :repeated(at) }
@@ -169,6 +183,12 @@ fn in_proportion<T: Key + Copy + Owned>(listed: [(T, Nat)]) -> Odds<T> fails Bad
 
   if whole.is_zero() { fail :no_weight }
   Odds.of_weights(weights, Nat.zero(), whole)
+}
+
+pub spec fn has_no_repeats<T: Key, W: Exact>(listed: [(T, W)]) -> Bool {
+  every at, pair in listed {
+    every earlier in 0..at { listed[earlier].0 != pair.0 }
+  }
 }
 
 internal spec fn total<T: Key>(weights: Map<T, Nat>) -> Int {

@@ -35,6 +35,20 @@ test "a target that isn't a distribution is refused" {
   expect Odds.uniform([1, 2, 1]) fails :repeated(2)
 }
 
+type Small = Int where 0 <= it <= 3
+type Stated = List<(Small, Small)> where it.size <= 4
+
+test "stated probabilities are accepted just when they're a distribution" (
+  stated: Stated,
+  parts: Small,
+) {
+  whole = parts + 1
+  is_repeated = Set.of(stated.map(pair => pair.0)).size < stated.size
+  listed = stated.map(((outcome, weight)) => (Int(outcome), Fraction(weight, whole)))
+  expect (refusal(listed) == "accepted")
+    == (not is_repeated and stated.sum(pair => Int(pair.1)) == whole)
+}
+
 test "any outcome may get all of the remainder" {
   weights = Map.of_pairs([(1, Nat.from_u64(2)), (2, Nat.from_u64(3))])
   partial = Odds.of_weights(weights, Nat.from_u64(1), Nat.from_u64(6))
