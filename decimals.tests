@@ -30,3 +30,31 @@ test "the two roundings enclose the fraction closely" (top: Positive, bottom: Po
   high = decimal(fraction, 4, :up).to_float() else panic("it's a number")
   expect low <= F64(top) / F64(bottom) <= high and high - low <= low * 0.0010001
 }
+
+// Reads back what `decimal` wrote, with no rounding.
+fn read_exactly(text: Str) -> Fraction {
+  (mantissa, power) = text.cut('e')
+  (units, tenths) = mantissa.cut('.')
+  digits = Nat.parse_decimal("{units}{tenths else ""}") else panic("they're digits")
+  exponent = ((power else "0").to_int() else panic("it's a number")) - (tenths else "").size
+  ten = Nat.from_u64(10)
+  Fraction.of(digits.mul(ten.pow(max(exponent, 0))), ten.pow(max(-exponent, 0)))
+}
+
+type Power = Size where it <= 400
+type Nudge = Int where -1 <= it <= 1
+
+// Floats can't judge these, which are far too small for one, or within a hair of a round number.
+test "rounding is outward at any size" (top: Positive, above: Power, below: Power, nudge: Nudge) {
+  digits = each(3, 12)
+  ten = Nat.from_u64(10)
+  numerator = Nat.from_u64(top).mul(ten.pow(above)).to_integer().add_int(nudge).magnitude
+  fraction = Fraction.of(numerator, ten.pow(below))
+  low = read_exactly(decimal(fraction, digits, :down))
+  high = read_exactly(decimal(fraction, digits, :up))
+  expect not fraction.is_less_than(low) and not high.is_less_than(fraction)
+
+  // They're at most one apart in their last digit.
+  step = low.mul(Fraction(1, 10.pow(digits - 1)))
+  expect not low.add(step).is_less_than(high) and (low == high) == (low == fraction)
+}

@@ -1,5 +1,5 @@
 // Compares the search with a plain one, and with the true probabilities, on functions that loop.
-import odds { Budget, Effort, Fraction, Odds }
+import odds { Budget, Dice, Effort, Fraction, Odds }
 import ./machines {
   Band, Color, Machine, Shape, generated, run, sides_of, state_after, true_chance,
 }
@@ -148,4 +148,21 @@ test "a function is never biased against itself or its true odds" (
 
   expect searched[0].compare_to(truth) is not :biased(_)
   expect (searched[0].compare_to(truth) is :matches) == searched[0].is_exact()
+}
+
+type Failed {}
+
+test "catching the end of a run changes nothing" (shape: Shape, seed: Int, most: u8) {
+  (machine, budget) = (generated(shape, seed), Budget { max_sequences: most })
+  is_failing = each(false, true)
+  var seen = List<Int>()
+  plain = odds.explore((edit dice) => run(machine, edit dice, edit seen), budget)
+  catching = odds.explore((edit dice) => {
+    run(machine, edit dice, edit seen) catch _ {
+      if is_failing { fail Failed {} }
+      Color.all[dice.below(3)]
+    }
+  }, budget)
+
+  expect "{catching}" == "{plain}" and catching.odds.unexplored() == plain.odds.unexplored()
 }
