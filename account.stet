@@ -53,10 +53,19 @@ internal proof fn shares_scale<T: Key + Owned>(runs: [Finished<T>], whole: Int, 
     share_of(runs, outcome, whole * factor) == share_of(runs, outcome, whole) * factor
   }
 
-  prove every run in runs {
-    share(run.rolls, whole * factor) == share(run.rolls, whole) * factor
+  // The sum of all the runs is proved without this step, but only by a long search.
+  sum_scaled(runs, factor, run => share(run.rolls, whole), run => share(run.rolls, whole * factor))
+
+  // So is each outcome's.
+  prove every outcome: T {
+    share_of(runs, outcome, whole * factor) == share_of(runs, outcome, whole) * factor
   } by {
-    share_is(run.rolls, whole * factor, share(run.rolls, whole) * factor)
+    sum_scaled(
+      runs,
+      factor,
+      run => if run.outcome == outcome { share(run.rolls, whole) } else { 0 },
+      run => if run.outcome == outcome { share(run.rolls, whole * factor) } else { 0 },
+    )
   }
 }
 

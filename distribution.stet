@@ -170,7 +170,6 @@ fn in_proportion<T: Key + Copy + Owned>(listed: [(T, Nat)]) -> Odds<T> fails Bad
     invariant total(weights) == whole.value()
     invariant whole.value() == listed[..at].sum(pair => pair.1.value())
     invariant every done in 0..at { weights.get(listed[done].0) == listed[done].1 }
-    invariant has_no_repeats(listed[..at])
     invariant every key, _ in weights {
       any done in 0..at { listed[done].0 == key }
     }

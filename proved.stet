@@ -72,12 +72,6 @@ pub fn examine(found: Odds<Int>, target: Odds<Int>, outcome: Int) -> Finding {
   // This step joins the verdict, which is stated in weights, to the fractions in the bounds.
   prove is_listed == are_apart(found, target, outcome)
   prove is_listed == (mine.high.is_below(theirs.low) or theirs.high.is_below(mine.low))
-  prove every truth: Fraction {
-    if mine.allows(truth) and theirs.allows(truth) { not is_listed }
-  } by {
-    at_most_is_transitive(mine.low, truth, theirs.high)
-    at_most_is_transitive(theirs.low, truth, mine.high)
-  }
 
   Finding { found: mine, expected: theirs, is_listed }
 }
@@ -123,7 +117,6 @@ pub fn doubt(found: Odds<Int>, target: Odds<Int>, outcome: Int) -> Doubt? {
 
   :undecided(most) = found.compare_to(target) else return none
   (left, right) = (found.bounds(outcome), target.bounds(outcome))
-  prove not are_apart(found, target, outcome)
   proof within_remainders(found, target, outcome, left.high, right.low, most)
   proof within_remainders(target, found, outcome, right.high, left.low, most)
   prove every mine: Fraction {

@@ -58,10 +58,6 @@ internal fn Tree.add(edit self, reached_by: Sequence, level: LevelId, sides: Int
 
   @use(reached_by)
   spec path = @path(reached_by)
-  prove every id, other in @paths { other != path } by {
-    paths_differ(self, @forks[id].reached_by, reached_by)
-  }
-
   @forks.push(Fork { reached_by, level, sides })
   @paths = proof_only(@paths + [path])
   @forks.size - 1

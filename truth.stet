@@ -55,11 +55,9 @@ pub proof fn truth_is_within_bounds(
   shares_scale(runs, searched, whole)
   (least, exact) = (found.odds.weight_of(outcome), chance(plan, outcome, whole))
   most = least + found.odds.remainder.value()
-  prove least * whole == share_of(runs, outcome, whole) * searched
-  prove most * whole
-    == (share_of(runs, outcome, whole) + whole - share_of_all(runs, whole)) * searched
-  mul_monotonic(share_of(runs, outcome, whole), exact, searched)
-  mul_monotonic(exact, share_of(runs, outcome, whole) + whole - share_of_all(runs, whole), searched)
+
+  // The outcome has at least its own runs, and at most all that the others' runs leave.
+  prove least * whole <= exact * searched <= most * whole
   ratios_compare(truth, exact, whole, bounds.low, least, searched)
   ratios_compare(bounds.high, most, searched, truth, exact, whole)
 }

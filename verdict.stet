@@ -94,12 +94,10 @@ fn Odds.differences(self, target: Odds<T>, apart: [T]) -> List<Difference<T>> {
 
   claim every listed in result { listed.describes(self, target) }
 
+  // With `map` here, the claims aren't proved for outcomes that are lists.
   var differences = List<Difference<T>>()
   for at, outcome in apart {
     invariant differences.size == at
-    invariant every done, listed in differences {
-      listed.outcome == apart[done] and listed.describes(self, target)
-    }
 
     differences.push(@difference(target, outcome))
   }

@@ -38,10 +38,7 @@ proof fn first_roll(rolls: [Roll]) {
   require rolls.size > 0
   claim combinations(rolls) == rolls[0].sides * combinations(rolls[1..])
 
-  if rolls.size > 1 {
-    first_roll(rolls[..rolls.size - 1])
-    prove rolls[..rolls.size - 1][1..] == rolls[1..][..rolls.size - 2]
-  }
+  if rolls.size > 1 { first_roll(rolls[..rolls.size - 1]) }
 }
 
 // Cutting out a run takes just its probability from its outcome.
@@ -58,9 +55,6 @@ proof fn pruning_takes(plan: Plan, rolls: [Roll], given: Int, outcome: Int, whol
     pruning_takes(branches[face], rolls[1..], given, outcome, part)
     first_roll(rolls)
     share_is(rolls, whole, share(rolls[1..], part))
-    rest = pruned(branches[face], rolls[1..])
-    sum_with(branches, face, rest, branch => returning(branch, part))
-    sum_with(branches, face, rest, branch => chance(branch, outcome, part))
   }
 }
 
@@ -70,7 +64,6 @@ proof fn pruning_keeps(plan: Plan, rolls: [Roll], given: Int, other: [Roll], out
   claim leads_to(pruned(plan, rolls), other, outcome)
 
   if rolls.size > 0 and other.size > 0 and rolls[0] == other[0] and plan is :roll(branches) {
-    prove rolls == [rolls[0]] + rolls[1..] and other == [other[0]] + other[1..]
     pruning_keeps(branches[rolls[0].face], rolls[1..], given, other[1..], outcome)
   }
 }

@@ -25,12 +25,6 @@ proof fn widening(
       excess(higher, lower, margin),
       upper.denominator.value(),
     )
-    keeps_sign(
-      excess(higher, lower, margin),
-      lesser.denominator.value(),
-      excess(higher, lesser, margin),
-      lower.denominator.value(),
-    )
   }
 }
 
@@ -57,7 +51,7 @@ proof fn within_remainders(
   a = (upper.weight_of(outcome) + upper.remainder.value()) * theirs
   b = lower.weight_of(outcome) * mine
   c = upper.remainder.value() * theirs + lower.remainder.value() * mine
-  prove a - b - c <= 0 by { unfold is_above(upper, lower, outcome) }
+  prove a - b - c <= 0
   excess_of_ratios(high, low, most, a, b, c, mine * theirs)
 }
 
@@ -75,8 +69,4 @@ proof fn excess_of_ratios(
 
   denominators = upper.denominator.value() * lower.denominator.value() * margin.denominator.value()
   prove excess(upper, lower, margin) * whole == (a - b - c) * denominators
-}
-
-proof fn at_most_is_transitive(low: Fraction, middle: Fraction, high: Fraction) {
-  claim if not middle.is_below(low) and not high.is_below(middle) { not high.is_below(low) }
 }
