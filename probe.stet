@@ -47,9 +47,10 @@ fn Ending.behavior(self) -> Behavior {
 // function.
 pub type RunStopped { sides: Int }
 
-// The dice that a search supplies. They can't be copied, since a copy would repeat their rolls.
+// The dice that a search supplies for one run. They can't be copied, since a copy would repeat
+// their rolls.
 pub unique type Probe {
-  script: List<Roll> = [],
+  script: [Roll],
   used: Size = 0,
   unscripted_sides: Int? = none,
   spare: random.Rng,
@@ -79,55 +80,55 @@ pub Probe is Dice {
   }
 }
 
-internal fn Probe.new() -> Probe { Probe { spare: random.new(0) } }
+fn Probe.new(script: [Roll]) -> Probe { Probe { script, spare: random.new(0) } }
 
 // Returns what the function does after the whole script, each of whose dice it has asked for
 // before. If it fails there, so does this.
-internal fn Probe.discover<T: Owned, E>(
-  edit self,
+internal fn discover<T: Owned, E>(
   script: [Roll],
   function: fn(edit Probe) -> T fails RunStopped | E,
 ) -> Ending<T> fails Unrepeatable | E {
-  ending = @run(script, function) catch failure {
-    @check_script(:failed)
+  var probe = Probe.new(script)
+  ending = probe.run(function) catch failure {
+    probe.check_script(:failed)
     fail failure
   }
 
-  @check_script(ending.behavior())
+  probe.check_script(ending.behavior())
   ending
 }
 
 // Checks that the function still returns `outcome` after the script.
-internal fn Probe.confirm<T: Equal + Owned, E>(
-  edit self,
+internal fn confirm<T: Equal + Owned, E>(
   script: [Roll],
   outcome: T,
   function: fn(edit Probe) -> T fails RunStopped | E,
 ) fails Unrepeatable {
-  claim if succeeds { @used >= @script.size and @unscripted_sides is none }
   claim if succeeds {
-    any Probe.run<T>(_, rolls) returned ending {
-      rolls == script and ending is :outcome(again) and again == outcome
+    any Probe.run<T>(probe) returned ending {
+      probe.used >= probe.script.size
+        and probe.unscripted_sides is none
+        and ending is :outcome(again)
+        and again == outcome
     }
   } except [function]
 
-  ending: Ending<T>? = @run(script, function) catch _ { none }
+  claim before Probe.run<T>(probe) {
+    probe.script == script and probe.used == 0 and probe.unscripted_sides is none
+  } except [function]
+
+  var probe = Probe.new(script)
+  ending: Ending<T>? = probe.run(function) catch _ { none }
   second = ending?.behavior() else :failed
-  @check_script(second)
+  probe.check_script(second)
   if ending is some(:outcome(again)) and again == outcome { return }
   fail Unrepeatable { rolls: faces(script), first: :returned, second }
 }
 
 fn Probe.run<T: Owned, E>(
   edit self,
-  script: [Roll],
   function: fn(edit Probe) -> T fails RunStopped | E,
 ) -> Ending<T> fails E {
-  // The function may do anything to the dice that it's lent, so they only get a copy of the script.
-  @script.clear()
-  @script.extend(script)
-  @used = 0
-  @unscripted_sides = none
   outcome = function(edit self) catch failure {
     if @unscripted_sides is some(sides) { return :wants(sides) }
     match failure {
@@ -139,7 +140,7 @@ fn Probe.run<T: Owned, E>(
   if @unscripted_sides is some(sides) { :wants(sides) } else { :outcome(outcome) }
 }
 
-// Fails if the last run left the script before its end.
+// Fails if the run left the script before its end.
 fn Probe.check_script(self, second: Behavior) fails Unrepeatable {
   if @script.get(@used) is some(skipped) {
     fail Unrepeatable { rolls: faces(@script[..@used]), first: :rolled(skipped.sides), second }

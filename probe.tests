@@ -12,15 +12,13 @@ fn roll_all(edit dice: any Dice, sides: [Int], is_broken: Bool = false) -> Int {
 }
 
 test "a probe finds what follows its script" {
-  var probe = Probe.new()
-  expect probe.discover(script, (edit dice) => roll_all(edit dice, [6, 2])) == :outcome(5)
-  expect probe.discover(script, (edit dice) => roll_all(edit dice, [6, 2, 9, 3])) == :wants(9)
-  expect probe.discover(script, (edit dice) => roll_all(edit dice, [6, 2], true)) fails Broken {}
+  expect discover(script, (edit dice) => roll_all(edit dice, [6, 2])) == :outcome(5)
+  expect discover(script, (edit dice) => roll_all(edit dice, [6, 2, 9, 3])) == :wants(9)
+  expect discover(script, (edit dice) => roll_all(edit dice, [6, 2], true)) fails Broken {}
 }
 
 fn change(sides: [Int], is_broken: Bool) -> Text {
-  var probe = Probe.new()
-  probe.confirm(script, 5, (edit dice) => roll_all(edit dice, sides, is_broken)) catch problem {
+  confirm(script, 5, (edit dice) => roll_all(edit dice, sides, is_broken)) catch problem {
     return "{problem}".trim_prefix("unrepeatable: after the rolls ")
   }
 
@@ -37,8 +35,7 @@ test change {
 }
 
 test "a different outcome is unrepeatable" {
-  var probe = Probe.new()
-  expect probe.confirm(script, 3, (edit dice) => roll_all(edit dice, [6, 2])) fails Unrepeatable {
+  expect confirm(script, 3, (edit dice) => roll_all(edit dice, [6, 2])) fails Unrepeatable {
     rolls: [4, 1],
     first: :returned,
     second: :returned,
@@ -49,17 +46,17 @@ test "a different outcome is unrepeatable" {
 }
 
 test "leaving the script is unrepeatable, even on the way to something new" {
-  var probe = Probe.new()
   (sides, is_broken, second) = each<(List<Int>, Bool, Behavior)>(
     ([6, 3], false, :rolled(3)),
     ([6], false, :returned),
     ([6], true, :failed),
   )
 
-  expect probe.discover(
-    script,
-    (edit dice) => roll_all(edit dice, sides, is_broken),
-  ) fails Unrepeatable { rolls: [4], first: :rolled(2), second: seen } and seen == second
+  expect discover(script, (edit dice) => roll_all(edit dice, sides, is_broken)) fails Unrepeatable {
+    rolls: [4],
+    first: :rolled(2),
+    second: seen,
+  } and seen == second
 }
 
 fn stubborn(edit dice: any Dice) -> Int {
@@ -69,11 +66,9 @@ fn stubborn(edit dice: any Dice) -> Int {
 }
 
 test "a function can't hide that its run was stopped" {
-  var probe = Probe.new()
-  expect probe.discover(script, (edit dice) => roll_all(edit dice, [6, 2, 9]) catch _ { -1 })
-    == :wants(9)
-  expect probe.discover(script, (edit dice) => stubborn(edit dice)) == :wants(9)
-  expect probe.discover(script, (edit dice) => {
+  expect discover(script, (edit dice) => roll_all(edit dice, [6, 2, 9]) catch _ { -1 }) == :wants(9)
+  expect discover(script, (edit dice) => stubborn(edit dice)) == :wants(9)
+  expect discover(script, (edit dice) => {
     roll_all(edit dice, [6, 2, 9]) catch _ { fail Broken {} }
   }) == :wants(9)
 }

@@ -8,7 +8,7 @@ import ./decimals { decimal }
 import ./distribution { Odds }
 import ./frontier { Frontier }
 import ./ledger { Ledger, LevelId, first_level }
-import ./probe { Probe, Roll, RunStopped, Unrepeatable, faces }
+import ./probe { Probe, Roll, RunStopped, Unrepeatable, confirm, discover, faces }
 import ./tree { Fork, ForkId, Sequence, Tree, paths_differ }
 
 // How far a search may go. What lies beyond either limit becomes the unexplored remainder.
@@ -72,10 +72,9 @@ pub Exploration<T: Key + Copy + Owned + Shown> is Shown {
   }
 }
 
-unique type Search<T: Key + Copy + Owned> {
+type Search<T: Key + Copy + Owned> {
   budget: Budget,
   effort: Effort = Effort {},
-  probe: Probe = Probe.new(),
   tree: Tree = Tree.new(),
   frontier: Frontier<ForkId> = Frontier.new(),
   ledger: Ledger<T>,
@@ -124,7 +123,7 @@ internal fn explore<T: Key + Copy + Owned, E>(
 
   // A function whose hidden state changes slowly can pass the check that follows each run.
   for outcome, sequence in search.examples {
-    search.probe.confirm(search.tree.rolls(sequence), outcome, function)
+    confirm(search.tree.rolls(sequence), outcome, function)
   }
 
   Exploration {
@@ -194,15 +193,15 @@ fn Search.try_sequence<T: Key + Copy + Owned, E>(
   // A run is only counted once the function has been seen to repeat it.
   claim before Search<T>.settle(_, settled, _, given) {
     settled == sequence
-      and last Probe.confirm<T>(_, rolls, outcome) returned _
+      and last confirm<T>(rolls, outcome) returned _
       and rolls == script
       and outcome == given
   } except [function]
 
-  match @probe.discover(script, function) {
+  match discover(script, function) {
     :outcome(outcome) => {
       // No other run would go this far, so a changing outcome is only seen by running it again.
-      @probe.confirm(script, outcome, function)
+      confirm(script, outcome, function)
       @settle(sequence, level, outcome)
     }
     :wants(_) if script.size >= @budget.max_rolls => @effort.hit_max_rolls = true
