@@ -55,7 +55,7 @@ Change the roll to `at + dice.below(deck.size - at)`, and it prints `matches exa
 ## Budgets
 The default is `Budget { max_sequences: 1_000_000, max_rolls: 1_000 }`. Unfinished sequences count, so two six-sided dice take 1 + 6 + 36. `max_rolls` limits the length of each. Whatever lies beyond either limit is the unexplored remainder.
 
-The default covers a shuffle of 9 cards, in about a second and 340 MB. With a larger budget, 10 cards take ten times both, and `dice.below(1 << 32) % 6` takes 80 seconds and 14 MB. A full deck is out of reach, and gets the bounds 0 to 1, so measure a shuffle on a few cards.
+The default covers a shuffle of 9 cards, in about a second and 350 MB. With a larger budget, 10 cards take ten times both, and `dice.below(1 << 32) % 6` takes about 90 seconds and hardly any memory. A full deck is out of reach, and gets the bounds 0 to 1, so measure a shuffle on a few cards.
 
 ## Your function
 - **Its outcome has to work as a Map's key.** Turn a float into a number or a category first.
@@ -65,15 +65,34 @@ The default covers a shuffle of 9 cards, in about a second and 340 MB. With a la
 - **It can only be stopped when it rolls.** A loop that never rolls hangs the search, and a panic ends it. `dice.below(0)` panics.
 
 ## What's proved
+**The search**
 - The probabilities of the listed outcomes and the unexplored remainder add up to exactly one. The remainder is added up from the sequences that are still open, and not found by subtraction.
-- An outcome's lower bound is the probability that was recorded for it, and its upper bound is that plus the remainder.
-- An outcome is listed as biased exactly when its bounds and the target's have no value in common.
-- The verdict is `:matches` exactly when nothing is unexplored on either side and all of the probabilities are equal.
-- A target that's accepted has the probabilities that it was given.
+- An outcome's lower bound is the sum of the probabilities of the counted runs that ended with it, and its upper bound is that plus the remainder. No two of those runs have the same rolls.
+- **The true probability lies within the bounds, whatever the budget,** for any function that does on those rolls what it was seen to do. truth.stet states this of a finite tree of rolls. A loop is unrolled to any depth, and the step from there to its limit isn't part of the proof.
+- A run is only counted once the function has been run again on the same rolls, has used them all, and has returned the same outcome.
+- An outcome has an example exactly when a counted run ended with it, and the example is the rolls of such a run.
 
-The proofs are checked with Int as the outcome's type, and cover calls that return. That a fraction is reduced without a remainder, and that no more sequences are closed than were open, are checked on every call.
+**The verdict**
+- An outcome is listed as biased exactly when its bounds and the target's have no value in common.
+- A difference has its outcome's bounds on each side, and its gap is the distance between them. So any probabilities within those bounds are at least that far apart.
+- The limit in `:undecided` is the two remainders added together, and any probabilities within an outcome's bounds are at most that far apart.
+- The verdict is `:matches` exactly when nothing is unexplored on either side and all of the probabilities are equal.
+
+**The parts**
+- A target that's accepted has the probabilities that it was given. `Odds.uniform` and `Odds.weighted` accept just the lists that have no repeat, no negative weight, and some weight.
+- `dice.between` stays within its range. On dice that are loaded to give any one face, it rolls a single die with a face for each number, and returns `low` plus the face.
+- Adding, subtracting, multiplying and comparing fractions give the exact answers, and so does `Bounds.has`.
+
+The proofs are checked with Int or a list of Ints as the outcome's type, and those of the search with the functions that this package explores. They cover calls that return, and assume the claims of `big`, `random` and std. They'd allow a search that gave up early with wide bounds, so how far it gets is only tested.
+
+## What's checked on every call
+A panic reports any of these, and the proofs rely on that.
+- No sequence ends or forks twice, and no more are closed than were open.
+- A fraction is reduced without a remainder.
 
 ## What's only tested
-- **The search itself,** which is compared with a plain model on generated functions. That covers running each sequence once and recording its probability for the right outcome, and so that the true probability lies within the bounds. It also covers the order, the budget and the examples. Each example is run again before `explore` returns, too.
-- Noticing unrepeatable functions, `replay`, `orderings`, and which targets are refused.
-- The numbers inside a `:biased` or `:undecided` verdict, arithmetic on a `Fraction`, and all printed text.
+- **The order of the search, and its budget.** It's compared run for run with a plain search, on generated functions that have retry loops, endless loops, dice of up to 2^62 sides and sequences of dozens of rolls. Their true probabilities are worked out another way, and have to lie within the bounds. That also covers an example being the most probable one, and the few lines that call your function and pass on its outcome.
+- **Noticing unrepeatable functions.** Generated functions misbehave at any run and any roll, and the search has to report the first contradiction, and report none if there was none. The last check of the examples is tried on sequences of up to 1,000 rolls.
+- `replay`, `orderings`, which targets `Odds.exactly` refuses, and the reason that's given for any refusal.
+- That differences are listed once each with the widest first, and that a fraction is in lowest terms, which `==` relies on.
+- `Fraction.to_float`, and all printed text, including that bounds are rounded outward.
