@@ -1,0 +1,34 @@
+// Checks that a search spends its time on running the function, and not on adding up fractions.
+// It's timed against the same rolls on a real generator, so the machine's speed doesn't matter.
+import odds { Budget, Dice }
+import random
+
+// A search takes less time than its rolls would. The rest is room for a busy machine.
+const most_slowdown = 4
+
+// Picks a row, and then rolls its dice in turn until one doesn't land on 0.
+fn streak(edit dice: any Dice, rows: [List<Int>], edit rolls: Int) -> Int {
+  picked = dice.below(rows.size)
+  loop {
+    for sides in rows[picked] {
+      rolls += 1
+      if dice.below(sides) != 0 { return picked }
+    }
+  }
+}
+
+fn check_speed(what: Str, rows: [List<Int>], budget: Budget) {
+  var searched = 0, rolled = 0, rng = random.new(1)
+  start = Clock.monotonic()
+  _ = odds.explore((edit dice) => streak(edit dice, rows, edit searched), budget)
+  middle = Clock.monotonic()
+  while rolled < searched { _ = streak(edit rng, rows, edit rolled) }
+  (search, plain) = (middle - start, Clock.monotonic() - middle)
+  if search > plain * most_slowdown {
+    panic("the search of {what} took {search}, and its rolls take {plain}")
+  }
+}
+
+fn main() {
+  check_speed("one of 30 dice", List.filled_by(30, at => [at + 2]), Budget {})
+}
