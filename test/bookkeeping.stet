@@ -4,7 +4,7 @@ import odds { Budget, Dice }
 import random
 
 // A search takes less time than its rolls would. The rest is room for a busy machine.
-const most_slowdown = 4
+const most_slowdown = 3
 
 // Picks a row, and then rolls its dice in turn until one doesn't land on 0.
 fn streak(edit dice: any Dice, rows: [List<Int>], edit rolls: Int) -> Int {
@@ -15,6 +15,13 @@ fn streak(edit dice: any Dice, rows: [List<Int>], edit rolls: Int) -> Int {
       if dice.below(sides) != 0 { return picked }
     }
   }
+}
+
+// Dice of many sizes give the sequences many different probabilities, with few factors in common.
+fn mixed_rows(seed: Int) -> List<List<Int>> {
+  var rng = random.new(seed)
+  (count, sizes) = (1 + rng.below(40), 2 + rng.below(12))
+  List.filled_by(count, _ => List.filled_by(1 + rng.below(20), _ => 2 + rng.below(sizes)))
 }
 
 fn check_speed(what: Str, rows: [List<Int>], budget: Budget) {
@@ -31,4 +38,8 @@ fn check_speed(what: Str, rows: [List<Int>], budget: Budget) {
 
 fn main() {
   check_speed("one of 30 dice", List.filled_by(30, at => [at + 2]), Budget {})
+  check_speed("a long run of tails", [[2]], Budget { max_rolls: 12_000 })
+  for seed in 0..4 {
+    check_speed("the dice from seed {seed}", mixed_rows(seed), Budget { max_sequences: 200_000 })
+  }
 }
