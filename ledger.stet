@@ -5,9 +5,11 @@
 // so settling one only changes two counts, and big numbers are needed just once for each split.
 import big { Integer, Nat }
 import ./distribution { Odds, total, weight_in }
+import ./fraction { divide_exactly }
 
-// Each of a level's sequences has the probability `weight` out of the ledger's whole.
-type Level<T: Key + Copy + Owned> { weight: Nat, open: i128, settled: Map<T, Size> = Map() }
+// Each of a level's sequences has a probability of one in `one_in`. Its weight out of the ledger's
+// whole is only worked out at the end, since the whole can grow thousands of times.
+type Level<T: Key + Copy + Owned> { one_in: Nat, open: i128, settled: Map<T, Size> = Map() }
   where open >= 0
 
 internal type LevelId = Size
@@ -17,9 +19,10 @@ internal const first_level: LevelId = 0
 
 internal type Ledger<T: Key + Copy + Owned> { internal readonly whole: Nat, levels: List<Level<T>> }
   claim @whole.value() > 0
+  claim all_divide(@levels, @whole.value())
 
   // No probability is ever lost or counted twice.
-  claim weight_of_all(@levels) == @whole.value()
+  claim weight_of_all(@levels, @whole.value()) == @whole.value()
 
 internal fn Ledger.new() -> Ledger<T> {
   claim result.is_one_in(first_level, 1)
@@ -27,7 +30,7 @@ internal fn Ledger.new() -> Ledger<T> {
   claim result.open_weight() == result.whole.value()
 
   one = Nat.from_u64(1)
-  Ledger { whole: one, levels: [Level { weight: one, open: 1 }] }
+  Ledger { whole: one, levels: [Level { one_in: one, open: 1 }] }
 }
 
 // Records that one of a level's open sequences ends with this outcome.
@@ -59,62 +62,84 @@ internal fn Ledger.split(edit self, id: LevelId, sides: Int) -> LevelId {
     @weight_of(outcome) == (old self).weight_of(outcome) * @growth(old self)
   }
 
-  weight = @divide_weight(id, Nat.from_u64(u64(sides)))
-  @levels[id].open -= 1
-
-  // A search goes in order of probability, so only the last level is worth trying to share.
-  if @levels[@levels.size - 1].weight != weight { @levels.push(Level { weight, open: 0 }) }
-  @levels[@levels.size - 1].open += sides
-  @levels.size - 1
+  level = @level_below(id, sides)
+  @move_open(id, level, sides)
+  level
 }
 
-// Returns a level's weight divided by `sides`, and first scales all of the weights up if that
-// wouldn't be a whole number.
-fn Ledger.divide_weight(edit self, id: LevelId, sides: Nat) -> Nat {
-  require not sides.is_zero()
-  claim @levels.size == old @levels.size
-  claim id < @levels.size and result.value() * sides.value() == @levels[id].weight.value()
+// Returns a level whose sequences are `sides` times less probable than those of `parent`.
+fn Ledger.level_below(edit self, parent: LevelId, sides: Int) -> LevelId {
+  require sides >= 1
+  claim parent < @levels.size and result < @levels.size
+  claim @weight_at(result) * sides == @weight_at(parent)
   claim @is_scaled(old self, @growth(old self))
   claim @open_weight() == (old self).open_weight() * @growth(old self)
   claim every outcome: T {
     @weight_of(outcome) == (old self).weight_of(outcome) * @growth(old self)
   }
 
-  weight = @levels[id].weight
-  if weight.div_rem(sides) is some(division) and division.remainder.is_zero() {
-    return division.quotient
+  factor = Nat.from_u64(u64(sides))
+  one_in = @levels[parent].one_in.mul(factor)
+  spec (before, count) = (self, @levels[parent].one_in.value())
+
+  // A search goes in order of probability, so only the last level is worth trying to share.
+  last = @levels.size - 1
+  if @levels[last].one_in == one_in {
+    proof weights_divide(@whole.value(), @weight_at(parent), count, @weight_at(last), sides)
+    prove @growth(before) == 1
+    return last
   }
 
-  scale(edit @levels, sides)
-  @whole = @whole.mul(sides)
-  weight
+  if is_multiple(@whole, one_in) {
+    prove @growth(before) == 1
+  } else {
+    @scale(factor)
+    prove @growth(before) == sides
+    proof quotient_is(@whole.value(), one_in.value(), before.weight_at(parent))
+  }
+
+  @add_level(one_in)
+  proof weights_divide(@whole.value(), @weight_at(parent), count, @weight_at(last + 1), sides)
+  last + 1
 }
 
-fn scale<T: Key + Copy + Owned>(edit levels: List<Level<T>>, factor: Nat) {
-  claim levels.size == old levels.size
-  claim every at, level in levels {
-    level.weight.value() == (old levels)[at].weight.value() * factor.value()
-  }
-
-  claim weight_of_all(levels) == weight_of_all(old levels) * factor.value()
-  claim open_weight_of_all(levels) == open_weight_of_all(old levels) * factor.value()
+// Multiplies the whole, which changes no probability.
+fn Ledger.scale(edit self, factor: Nat) {
+  proved require factor.value() > 0
+  claim identical(@levels, old @levels) and @is_scaled(old self, factor.value())
+  claim @open_weight() == (old self).open_weight() * factor.value()
   claim every outcome: T {
-    credit_of_all(levels, outcome) == credit_of_all(old levels, outcome) * factor.value()
+    @weight_of(outcome) == (old self).weight_of(outcome) * factor.value()
   }
 
-  for at in 0..levels.size {
-    invariant every outcome: T {
-      credit_of_all(levels[..at], outcome)
-        == credit_of_all((old levels)[..at], outcome) * factor.value()
-    }
+  proof weights_scale(@levels, @whole.value(), factor.value())
+  @whole = @whole.mul(factor)
+}
 
-    invariant open_weight_of_all(levels[..at])
-      == open_weight_of_all((old levels)[..at]) * factor.value()
-    invariant weight_of_all(levels[..at]) == weight_of_all((old levels)[..at]) * factor.value()
+// Adds a level that has no sequences yet.
+fn Ledger.add_level(edit self, take one_in: Nat) {
+  proved require one_in.value() > 0 and @whole.value() % one_in.value() == 0
+  claim @levels.size == old @levels.size + 1 and @is_one_in(old @levels.size, one_in.value())
+  claim @whole == old @whole and @is_scaled(old self, 1)
+  claim @open_weight() == (old self).open_weight()
+  claim every outcome: T { @weight_of(outcome) == (old self).weight_of(outcome) }
 
-    levels[at].weight = levels[at].weight.mul(factor)
-    prove level_weight(levels[at]) == level_weight((old levels)[at]) * factor.value()
-  }
+  @levels.push(Level { one_in, open: 0 })
+}
+
+// Replaces one open sequence with `count` that weigh the same in all.
+fn Ledger.move_open(edit self, from: LevelId, to: LevelId, count: Int) {
+  proved require count >= 1 and @weight_at(to) * count == @weight_at(from)
+  claim @whole == old @whole and @is_scaled(old self, 1)
+  claim @open_weight() == (old self).open_weight()
+  claim every outcome: T { @weight_of(outcome) == (old self).weight_of(outcome) }
+
+  @levels[from].open -= 1
+  @levels[to].open += count
+}
+
+fn is_multiple(number: Nat, divisor: Nat) -> Bool {
+  number.div_rem(divisor) is some(division) and division.remainder.is_zero()
 }
 
 // Adds up the settled sequences by outcome. Those that are still open are the unexplored remainder.
@@ -122,56 +147,78 @@ internal fn Ledger.odds(self) -> Odds<T> {
   claim result.whole == @whole and result.remainder.value() == @open_weight()
   claim every outcome: T { result.weight_of(outcome) == @weight_of(outcome) }
 
+  spec whole = @whole.value()
   var weights = Map<T, Nat>(), remainder = Nat.zero()
   for at, level in @levels {
-    invariant remainder.value() == open_weight_of_all(@levels[..at])
-    invariant total(weights) + remainder.value() == weight_of_all(@levels[..at])
+    invariant remainder.value() == open_weight_of_all(@levels[..at], whole)
+    invariant total(weights) + remainder.value() == weight_of_all(@levels[..at], whole)
     invariant every outcome: T {
-      weight_in(weights, outcome) == credit_of_all(@levels[..at], outcome)
+      weight_in(weights, outcome) == credit_of_all(@levels[..at], outcome, whole)
     }
 
-    add_settled(edit weights, level)
-    remainder = remainder.add(level.weight.mul(Integer.from_i128(level.open).magnitude))
+    weight = divide_exactly(@whole, level.one_in)
+    add_settled(edit weights, level.settled, weight)
+    remainder = remainder.add(weight.mul(Integer.from_i128(level.open).magnitude))
   }
 
   Odds.of_weights(weights, remainder, @whole)
 }
 
-fn add_settled<T: Key + Copy + Owned>(edit weights: Map<T, Nat>, level: Level<T>) {
-  claim total(weights) == total(old weights) + level.weight.value() * level.settled.values().sum()
+fn add_settled<T: Key + Copy + Owned>(edit weights: Map<T, Nat>, settled: Map<T, Size>, each: Nat) {
+  claim total(weights) == total(old weights) + each.value() * settled.values().sum()
   claim every outcome: T {
-    weight_in(weights, outcome) == weight_in(old weights, outcome) + credit(level, outcome)
+    weight_in(weights, outcome)
+      == weight_in(old weights, outcome) + credit(settled, outcome, each.value())
   }
 
-  for outcome, count in level.settled {
+  for outcome, count in settled {
     invariant every other: T {
       weight_in(weights, other)
-        == weight_in(old weights, other) + if _rest.has(other) { 0 } else { credit(level, other) }
+        == weight_in(old weights, other)
+          + if _rest.has(other) { 0 } else { credit(settled, other, each.value()) }
     }
 
     edit weight = weights.get_or_insert(outcome, Nat.zero())
-    weight = weight.add(level.weight.mul(Nat.from_u64(u64(count))))
+    weight = weight.add(each.mul(Nat.from_u64(u64(count))))
   }
 }
 
-// The weight of all of a level's sequences together.
-spec fn level_weight<T: Key + Copy + Owned>(level: Level<T>) -> Int {
-  level.weight.value() * (level.open + level.settled.values().sum())
+// The weight of each of a level's sequences, out of `whole`.
+spec fn Level.weight(self, whole: Int) -> Int { quotient(whole, @one_in.value()) }
+
+spec fn quotient(whole: Int, parts: Int) -> Int {
+  opaque
+
+  claim if parts > 0 and whole % parts == 0 { result * parts == whole }
+
+  whole / max(parts, 1)
 }
 
-spec fn weight_of_all<T: Key + Copy + Owned>(levels: [Level<T>]) -> Int {
-  levels.sum(level => level_weight(level))
+// Whether each level's weight is a whole number.
+spec fn all_divide<T: Key + Copy + Owned>(levels: [Level<T>], whole: Int) -> Bool {
+  every level in levels { level.weight(whole) * level.one_in.value() == whole }
+}
+
+// The weight of all of a level's sequences together.
+spec fn level_weight<T: Key + Copy + Owned>(level: Level<T>, whole: Int) -> Int {
+  level.weight(whole) * (level.open + level.settled.values().sum())
+}
+
+spec fn weight_of_all<T: Key + Copy + Owned>(levels: [Level<T>], whole: Int) -> Int {
+  levels.sum(level => level_weight(level, whole))
 }
 
 // The weight of the sequences that were settled with this outcome.
-internal spec fn Ledger.weight_of(self, outcome: T) -> Int { credit_of_all(@levels, outcome) }
+internal spec fn Ledger.weight_of(self, outcome: T) -> Int {
+  credit_of_all(@levels, outcome, @whole.value())
+}
 
 // The weight of the sequences that are still open.
-internal spec fn Ledger.open_weight(self) -> Int { open_weight_of_all(@levels) }
+internal spec fn Ledger.open_weight(self) -> Int { open_weight_of_all(@levels, @whole.value()) }
 
 // The weight of each of a level's sequences, or 0 if there's no such level.
 internal spec fn Ledger.weight_at(self, id: Int) -> Int {
-  if 0 <= id < @levels.size { @levels[id].weight.value() } else { 0 }
+  if 0 <= id < @levels.size { @levels[id].weight(@whole.value()) } else { 0 }
 }
 
 // Whether each of a level's sequences has a probability of one in `count`.
@@ -192,14 +239,65 @@ internal spec fn Ledger.is_scaled(self, earlier: Ledger<T>, factor: Int) -> Bool
 }
 
 // The weight of those of a level's sequences that were settled with this outcome.
-spec fn credit<T: Key + Copy + Owned>(level: Level<T>, outcome: T) -> Int {
-  level.weight.value() * (level.settled.get(outcome) else 0)
+spec fn credit<T: Key + Copy + Owned>(settled: Map<T, Size>, outcome: T, each: Int) -> Int {
+  each * (settled.get(outcome) else 0)
 }
 
-spec fn credit_of_all<T: Key + Copy + Owned>(levels: [Level<T>], outcome: T) -> Int {
-  levels.sum(level => credit(level, outcome))
+spec fn credit_of_all<T: Key + Copy + Owned>(levels: [Level<T>], outcome: T, whole: Int) -> Int {
+  levels.sum(level => credit(level.settled, outcome, level.weight(whole)))
 }
 
-spec fn open_weight_of_all<T: Key + Copy + Owned>(levels: [Level<T>]) -> Int {
-  levels.sum(level => level.weight.value() * level.open)
+spec fn open_weight_of_all<T: Key + Copy + Owned>(levels: [Level<T>], whole: Int) -> Int {
+  levels.sum(level => level.weight(whole) * level.open)
+}
+
+// When the whole grows, every weight grows with it.
+proof fn weights_scale<T: Key + Copy + Owned>(levels: [Level<T>], whole: Int, factor: Int) {
+  require whole > 0, factor > 0, all_divide(levels, whole)
+
+  spec grown = whole * factor
+  claim every level in levels { level.weight(grown) == level.weight(whole) * factor }
+  claim all_divide(levels, grown)
+  claim weight_of_all(levels, grown) == weight_of_all(levels, whole) * factor
+  claim open_weight_of_all(levels, grown) == open_weight_of_all(levels, whole) * factor
+  claim every outcome: T {
+    credit_of_all(levels, outcome, grown) == credit_of_all(levels, outcome, whole) * factor
+  }
+
+  prove every level in levels { level.weight(grown) == level.weight(whole) * factor } by {
+    quotient_is(grown, level.one_in.value(), level.weight(whole) * factor)
+  }
+
+  sum_scaled(
+    levels,
+    factor,
+    level => level_weight(level, whole),
+    level => level_weight(level, grown),
+  )
+  sum_scaled(
+    levels,
+    factor,
+    level => level.weight(whole) * level.open,
+    level => level.weight(grown) * level.open,
+  )
+  prove every outcome: T {
+    credit_of_all(levels, outcome, grown) == credit_of_all(levels, outcome, whole) * factor
+  } by {
+    sum_scaled(
+      levels,
+      factor,
+      level => credit(level.settled, outcome, level.weight(whole)),
+      level => credit(level.settled, outcome, level.weight(grown)),
+    )
+  }
+}
+
+proof fn quotient_is(whole: Int, parts: Int, each: Int) {
+  require parts > 0, each * parts == whole
+  claim whole % parts == 0 and quotient(whole, parts) == each
+}
+
+proof fn weights_divide(whole: Int, weight: Int, one_in: Int, part: Int, sides: Int) {
+  require whole > 0, weight * one_in == whole, part * (one_in * sides) == whole
+  claim part * sides == weight
 }
