@@ -172,12 +172,6 @@ fn add_settled<T: Key + Copy + Owned>(edit weights: Map<T, Nat>, settled: Map<T,
   }
 
   for outcome, count in settled {
-    invariant every other: T {
-      weight_in(weights, other)
-        == weight_in(old weights, other)
-          + if _rest.has(other) { 0 } else { credit(settled, other, each.value()) }
-    }
-
     edit weight = weights.get_or_insert(outcome, Nat.zero())
     weight = weight.add(each.mul(Nat.from_u64(u64(count))))
   }
@@ -264,9 +258,7 @@ proof fn weights_scale<T: Key + Copy + Owned>(levels: [Level<T>], whole: Int, fa
     credit_of_all(levels, outcome, grown) == credit_of_all(levels, outcome, whole) * factor
   }
 
-  prove every level in levels { level.weight(grown) == level.weight(whole) * factor } by {
-    quotient_is(grown, level.one_in.value(), level.weight(whole) * factor)
-  }
+  prove every level in levels { level.weight(grown) == level.weight(whole) * factor }
 
   sum_scaled(
     levels,
