@@ -18,6 +18,7 @@
 - A one-sided die counts as a roll, and its face as a sequence.
 - Outcomes are listed in the order found. Differences are listed with the widest gap first.
 - A target is refused if it lists an outcome twice, has a negative weight or no weight at all, or has fractions that don't add up to one. An outcome that it leaves out has the probability 0.
+- A function that catches the failure of its dice, in a search or a replay, gets 1,000 random rolls, then 1,000 failures, then 2,000 rolls, 4,000 failures and so on. Those don't count toward the budget.
 - `replay` fails with `WrongRolls` if there are too few rolls or too many, or if one isn't on its die.
 - Printed bounds are rounded outward to 12 digits, a gap down to 3, and a remainder up to 3. An exact probability whose denominator needs more than 64 bits is printed as "about" a decimal.
 - A function that's being explored may run a search of its own, but that search mustn't roll the outer dice. It panics or is reported as unrepeatable.

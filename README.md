@@ -60,8 +60,8 @@ The default covers a shuffle of 9 cards, in about a second and 350 MB. With a la
 ## Your function
 - **Its outcome has to work as a Map's key.** Turn a float into a number or a category first.
 - **It must depend on nothing but its rolls.** Otherwise `explore` fails with `Unrepeatable`, which has the rolls after which two runs differed. Each finished sequence is run twice to look for that, but a rare difference can go unseen.
-- **It's stopped by a failure.** A roll that the search hasn't chosen yet fails with `RunStopped`, so most runs end early. If your function catches that, the rest of its run gets random rolls, with no limit, and is ignored.
-- **Its own failure ends the search,** and reaches the caller of `explore`. To count a failure, catch it and return it as an outcome.
+- **It's stopped by a failure.** A roll that the search hasn't chosen yet fails with `RunStopped`, so most runs end early. If your function catches that, the rest of its run is ignored, and gets random rolls and more failures until it ends. A loop that catches every failure can't be stopped, so it has to end by itself, whatever the budget.
+- **Its own failure ends the search,** and reaches the caller of `explore`. To count a failure, catch it by its type, as in `catch Rejected(_) { … }`, and return it as an outcome.
 - **It can only be stopped when it rolls.** A loop that never rolls hangs the search, and a panic ends it. `dice.below(0)` panics.
 
 ## What's proved

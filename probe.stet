@@ -1,7 +1,7 @@
 // Runs a function on a sequence of rolls to see what it does next, and notices if it doesn't ask
 // for those rolls as it did before.
-import random
 import ./dice { Dice }
+import ./spare { Spare }
 
 internal data Roll { sides: Int, face: Int } where 0 <= face < sides
 
@@ -53,7 +53,7 @@ pub unique type Probe {
   script: [Roll],
   used: Size = 0,
   unscripted_sides: Int? = none,
-  spare: random.Rng,
+  spare: Spare,
 }
 
 pub Probe is Dice {
@@ -64,12 +64,11 @@ pub Probe is Dice {
     claim if next is some(roll) and roll.sides == sides {
       succeeds and result == roll.face and @used == old @used + 1 and @unscripted_sides is none
     } else {
-      @used == old @used and @unscripted_sides is not none
+      @used == old @used and @unscripted_sides == (old @unscripted_sides else sides)
     }
 
-    // The function caught RunStopped, so what it does now is ignored. Random rolls let a retry loop
-    // end as it would with real dice.
-    if @unscripted_sides is not none { return @spare.below(sides) }
+    // The function caught RunStopped, so what it does now is ignored.
+    if @unscripted_sides is not none { return @spare.below(sides) else fail RunStopped { sides } }
     if @script.get(@used) is some(roll) and roll.sides == sides {
       @used += 1
       return roll.face
@@ -80,7 +79,7 @@ pub Probe is Dice {
   }
 }
 
-fn Probe.new(script: [Roll]) -> Probe { Probe { script, spare: random.new(0) } }
+fn Probe.new(script: [Roll]) -> Probe { Probe { script, spare: Spare.new() } }
 
 // Returns what the function does after the whole script, each of whose dice it has asked for
 // before. If it fails there, so does this.

@@ -1,6 +1,6 @@
 // Runs a function once, on rolls that the caller chooses.
-import random
 import ./dice { Dice }
+import ./spare { Spare }
 
 // The rolls aren't a sequence that the function can make. The first `used` of them did fit.
 pub data WrongRolls { used: Size, reason: Misfit }
@@ -21,13 +21,12 @@ pub unique type ReplayDice {
   rolls: List<Int>,
   used: Size = 0,
   problem: WrongRolls? = none,
-  spare: random.Rng,
+  spare: Spare,
 }
 
 pub ReplayDice is Dice {
   fn below(edit self, sides: Int) -> Int fails WrongRolls {
-    // A retry loop that catches every failure would spin forever if it were refused again.
-    if @problem is not none { return @spare.below(sides) }
+    if @problem is some(caught) { return @spare.below(sides) else fail caught }
     face = @rolls.get(@used) else fail @refuse(:too_few)
     if not 0 <= face < sides { fail @refuse(:out_of_range) }
     @used += 1
@@ -46,7 +45,7 @@ pub fn replay<T: Owned, E>(
   rolls: [Int],
   function: fn(edit ReplayDice) -> T fails WrongRolls | E,
 ) -> T fails WrongRolls | E {
-  var dice = ReplayDice { rolls: copy rolls, spare: random.new(0) }
+  var dice = ReplayDice { rolls: copy rolls, spare: Spare.new() }
   outcome = function(edit dice) catch failure {
     if dice.problem is some(problem) { fail problem }
     fail failure

@@ -1,3 +1,5 @@
+import random
+
 fn two_dice(edit dice: any Dice) -> (Int, Int) { (dice.between(1, 6), dice.below(4)) }
 
 test "a function is given the rolls in order" {

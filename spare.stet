@@ -1,0 +1,22 @@
+// Brings a run to an end after its dice have failed and the function has caught that. Whatever it
+// does from then on is ignored.
+import random
+
+// A loop that retries every failure only ends if it gets rolls, and one that waits for a rare face
+// only ends if it gets a failure. So these dice take turns at each, and the turns keep doubling.
+internal type Spare { rng: random.Rng, asked: Size = 0 }
+
+// Most functions end within this many rolls, and so never see a second failure.
+const first_turn = 1_000
+
+internal fn Spare.new() -> Spare { Spare { rng: random.new(0) } }
+
+// Returns a random face, or none if it's time to fail again.
+internal fn Spare.below(edit self, sides: Int) -> Int? {
+  require sides >= 1
+  claim if result is some(face) { 0 <= face < sides }
+
+  turn = (@asked / first_turn).bit_width()
+  @asked += 1
+  if turn % 2 == 0 { @rng.below(sides) } else { none }
+}
