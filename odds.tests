@@ -197,6 +197,18 @@ test "an inexact report rounds outward" {
     == "undecided: no outcome is off by more than 0.667"
 }
 
+test "a report rounds outward even where the nearest digit is inward" {
+  found = explore((edit source) => source.below(3) / 2, Budget { max_sequences: 3 })
+  expect "{found}" == """
+    0: 0.666666666666 to 1, as with the rolls [0]
+    at most 0.334 is unexplored after 3 sequences (limited by max_sequences)
+    """
+
+  expect "{found.odds.bounds(1)}" == "0 to 0.333333333334"
+  expect "{found.odds.compare_to(Odds.uniform([0]))}"
+    == "undecided: no outcome is off by more than 0.334"
+}
+
 test "a report names the limits to raise" {
   (max_sequences, limits) = each((7, "max_rolls"), (2, "max_sequences and max_rolls"))
   found = explore((edit source) => two_dice(edit source), Budget { max_sequences, max_rolls: 1 })
