@@ -1,5 +1,6 @@
-// Runs searches that use all or most of the default budget, which is too slow for an ordinary test.
-import odds { Dice, Fraction, Odds }
+// Runs searches that use most of the default budget or more, which is too slow for an ordinary
+// test.
+import odds { Budget, Dice, Fraction, Odds }
 
 fn shuffle(edit dice: any Dice, size: Size) -> List<Int> {
   var deck = List.filled_by(size, card => card)
@@ -46,4 +47,10 @@ fn main() {
     skewed.odds.compare_to(uniform_below(1_000)) is :biased([widest, ..]) and widest.outcome == 999,
     "one missing face in a million is found",
   )
+
+  more = odds.explore((edit dice) => dice.below(3_000_000) % 6, Budget { max_sequences: 3_000_001 })
+  check(more.odds.compare_to(uniform_below(6)) is :matches, "a budget can allow more sequences")
+
+  longer = odds.explore((edit dice) => retry(edit dice, 2, 1), Budget { max_rolls: 3_000 })
+  check(longer.effort.sequences == 1 + 2 * 3_000, "a budget can allow more rolls")
 }
