@@ -1,9 +1,11 @@
 # Notes
 
 ## Open questions about the spec
-- **When are two functions called different?** The spec only says when a function misses a target. Here two functions are called biased when their bounds for some outcome have no value in common. A bound that's only touched counts as met.
+- **When are two functions called different?** The spec only says when a function misses a target. Here two functions are called biased when their bounds for some outcome have no value in common. A bound that's only touched counts as met. Outcomes are judged one at a time, so two unfinished searches can be undecided though they can't be equal: lower bounds of 0.4, 0.4, 0, 0 and of 0.2, 0.2, 0.2, 0.2 would need a total of 1.2. Calling that biased would need a verdict that names no single outcome.
 - **How hard should it look for unrepeatable behavior?** The spec says "when this is observed". A search that ran each sequence once would never see a changing outcome, so each finished sequence is run twice, and each outcome's example once more at the end.
-- **Is a failure of the user's function an outcome?** The spec doesn't say. Here it ends the search and reaches the caller. To count one, the function catches it and returns a value.
+- **Is a failure of the user's function an outcome?** The spec doesn't say. Here it ends the search and reaches the caller. To count one, the function catches it and returns a value. A run that fails isn't repeated, so a failure that only happens sometimes can reach the caller as itself, and not as unrepeatable.
+- **Should a function that can't be stopped panic?** A loop that catches every failure runs until it ends by itself, so one that rarely or never succeeds hangs the search, whatever the budget. A panic after some number of rolls would end that, but would also end a slow loop that was going to finish.
+- **Should `orderings` refuse a long list?** It lists every order, so a full deck runs out of memory. It could take a limit and fail instead.
 
 ## Rules that must always hold
 1. The probabilities of my outcomes and the unexplored remainder add up to exactly one.
@@ -11,7 +13,7 @@
 3. My function is called biased only when the target lies outside those bounds, and is said to match only when every probability is known and is exactly the target's.
 4. If my function is seen to behave differently on identical rolls, I'm told so and get no odds. A repeatable function is never accused.
 5. An outcome's example rolls really lead to that outcome.
-6. More probable sequences are tried first, and the search keeps to my budget.
+6. More probable sequences are tried first, and the search keeps to my budget, unless my function catches every failure or never rolls.
 
 ## Other rules
 - Equally probable sequences are tried in the order in which their last die was reached, from its lowest face, so a search always gives the same results.
@@ -19,6 +21,6 @@
 - Outcomes are listed in the order found. Differences are listed with the widest gap first.
 - A target is refused if it lists an outcome twice, has a negative weight or no weight at all, or has fractions that don't add up to one. An outcome that it leaves out has the probability 0.
 - A function that catches the failure of its dice, in a search or a replay, gets 1,000 random rolls, then 1,000 failures, then 2,000 rolls, 4,000 failures and so on. Those don't count toward the budget.
-- `replay` fails with `WrongRolls` if there are too few rolls or too many, or if one isn't on its die.
+- `replay` fails with `WrongRolls` if there are too few rolls or too many, or if one isn't on its die. If the function fails by itself first, that failure is passed on, even with rolls left over.
 - Printed bounds are rounded outward to 12 digits, a gap down to 3, and a remainder up to 3. An exact probability whose denominator needs more than 64 bits is printed as "about" a decimal.
-- A function that's being explored may run a search of its own, but that search mustn't roll the outer dice. It panics or is reported as unrepeatable.
+- A function that's being explored may run a search of its own, but that search mustn't roll the outer dice. That panics, unless the failure is caught, and then each of the inner runs uses up more of the outer rolls.

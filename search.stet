@@ -38,7 +38,7 @@ pub type Exploration<T: Key + Copy + Owned> {
   claim accounts_for(@runs, @odds)
   claim are_examples(@examples, @tree, @runs)
 
-// Returns the most probable rolls that lead to an outcome, or none if the outcome wasn't seen.
+// Returns the most probable of the rolls that led to an outcome, or none if it wasn't seen.
 pub fn Exploration.example(self, outcome: T) -> List<Int>? {
   claim (result is not none) == any run in @runs { run.outcome == outcome }
   claim if result is some(example) {
