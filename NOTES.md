@@ -1,10 +1,6 @@
 # Notes
 
 ## Open questions about the spec
-- **When are two functions called different?** The spec only says when a function misses a target. Here two functions are called biased when their bounds for some outcome have no value in common. A bound that's only touched counts as met. Outcomes are judged one at a time, so two unfinished searches can be undecided though they can't be equal: lower bounds of 0.4, 0.4, 0, 0 and of 0.2, 0.2, 0.2, 0.2 would need a total of 1.2. Calling that biased would need a verdict that names no single outcome.
-- **How hard should it look for unrepeatable behavior?** The spec says "when this is observed". A search that ran each sequence once would never see a changing outcome, so each finished sequence is run twice, and each outcome's example once more at the end.
-- **Is a failure of the user's function an outcome?** The spec doesn't say. Here it ends the search and reaches the caller. To count one, the function catches it and returns a value. A run that fails isn't repeated, so a failure that only happens sometimes can reach the caller as itself, and not as unrepeatable.
-- **Should a function that can't be stopped panic?** A loop that catches every failure runs until it ends by itself, so one that rarely or never succeeds hangs the search, whatever the budget. A panic after some number of rolls would end that, but would also end a slow loop that was going to finish.
 - **Should `orderings` refuse a long list?** It lists every order, so a full deck runs out of memory. It could take a limit and fail instead.
 
 ## Rules that must always hold
@@ -16,6 +12,10 @@
 6. More probable sequences are tried first, and the search keeps to my budget, unless my function catches every failure or never rolls.
 
 ## Other rules
+- Two functions are called different when one outcome's bounds have nothing in common. A bound that's only touched counts as met. Outcomes are judged one at a time, so two unfinished searches can be undecided though they can't be equal.
+- Each finished sequence is run twice, and each outcome's example once more at the end.
+- A function's own repeatable failure ends the search, and isn't an outcome.
+- A function that can't be stopped doesn't panic. It runs until it ends by itself, as README.md warns.
 - Equally probable sequences are tried in the order in which their last die was reached, from its lowest face, so a search always gives the same results.
 - A one-sided die counts as a roll, and its face as a sequence.
 - Outcomes are listed in the order found. Differences are listed with the widest gap first.
