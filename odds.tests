@@ -1,3 +1,5 @@
+import big { Nat }
+
 fn two_dice(edit dice: any Dice) -> Int { dice.between(1, 6) + dice.between(1, 6) }
 
 // Makes a six-sided die from an eight-sided one, by rolling again after a 6 or a 7.
@@ -58,6 +60,16 @@ test "a sequence that's too long is left unexplored" {
   expect found.odds.outcomes() == [0, 1, 2] and found.odds.unexplored() == Fraction(1, 8)
   expect found.example(2) == [0, 0, 1].list()
   expect found.effort == Effort { sequences: 7, hit_max_rolls: true }
+}
+
+test "by default, a sequence may have 1,000 rolls" {
+  found = explore((edit source) => {
+    _ = flips_before_heads(edit source)
+    0
+  })
+
+  expect found.effort == Effort { sequences: 2_001, hit_max_rolls: true }
+  expect found.odds.unexplored() == Fraction.of(Nat.from_u64(1), Nat.from_u64(2).pow(1_000))
 }
 
 test "a loop that rolls forever ends with nothing known" {
