@@ -1,5 +1,8 @@
 // Lists the outcomes of a fair shuffle.
 
+// A list's orders would hold more than `max_items` items in all.
+pub data TooManyItems { max_items: Int }
+
 // Returns each different order of the items once, even if some of the items are equal.
 internal fn orderings<T: Key + Copy + Owned>(items: [T]) -> List<List<T>> {
   // Equal items get the same rank, so that swapping them doesn't make a new order.

@@ -28,6 +28,8 @@ pub type Difference<T: Owned> = distribution.Difference<T>
 pub type Odds<T: Key + Copy + Owned> = distribution.Odds<T>
 pub type Verdict<T: Owned> = distribution.Verdict<T>
 
+pub type TooManyItems = arrangements.TooManyItems
+
 pub type Misfit = replaying.Misfit
 pub type ReplayDice = replaying.ReplayDice
 pub type WrongRolls = replaying.WrongRolls
@@ -51,6 +53,6 @@ pub fn replay<T: Owned, E>(
 
 // Returns each different order of the items once. A fair shuffle's target is `Odds.uniform` of
 // these.
-pub fn orderings<T: Key + Copy + Owned>(items: [T]) -> List<List<T>> {
+pub fn orderings<T: Key + Copy + Owned>(items: [T]) -> List<List<T>> fails TooManyItems {
   arrangements.orderings(items)
 }

@@ -152,6 +152,17 @@ test "the naive shuffle has its well-known bias, and its examples replay" {
   }
 }
 
+test "a list with too many orders is refused" {
+  cards = each(
+    List.filled_by(52, card => card),
+    List.filled_by(11, card => card),
+    List.filled_by(52, card => card / 26),
+    List.filled(3_000, 0) + [1, 1],
+  )
+
+  expect orderings(cards) fails TooManyItems { max_items: 50_000_000 }
+}
+
 // A coin that lands on 0 whenever it's preceded by 200 tails.
 fn nearly_fair_coin(edit source: any Dice) -> Int {
   for _ in 0..200 {
