@@ -4,7 +4,8 @@
 pub data TooManyItems { max_items: Int }
 
 // Returns each different order of the items once, even if some of the items are equal.
-internal fn orderings<T: Key + Copy + Owned>(items: [T]) -> List<List<T>> {
+internal fn orderings<T: Key + Copy + Owned>(items: [T], _max_items: Int) -> List<List<T>>
+    fails TooManyItems {
   // Equal items get the same rank, so that swapping them doesn't make a new order.
   var ranks = items.map(item => items.find(item) else panic("an item is equal to itself")).sorted()
   var all = List<List<T>>()
