@@ -1,7 +1,7 @@
 # Notes
 
 ## Open questions about the spec
-- **Should `orderings` refuse a long list?** It lists every order, so a full deck runs out of memory. It could take a limit and fail instead.
+None.
 
 ## Rules that must always hold
 1. The probabilities of my outcomes and the unexplored remainder add up to exactly one.
@@ -10,6 +10,7 @@
 4. If my function is seen to behave differently on identical rolls, I'm told so and get no odds. A repeatable function is never accused.
 5. An outcome's example rolls really lead to that outcome.
 6. More probable sequences are tried first, and the search keeps to my budget, unless my function catches every failure or never rolls.
+7. A list of orders is either complete or refused, and it's refused only when it's over the limit.
 
 ## Other rules
 - Two functions are called different when one outcome's bounds have nothing in common. A bound that's only touched counts as met. Outcomes are judged one at a time, so two unfinished searches can be undecided though they can't be equal.

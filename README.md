@@ -43,7 +43,7 @@ Change the roll to `at + dice.below(deck.size - at)`, and it prints `matches exa
 | `found.effort` | Says how many sequences were tried, and which limits were hit. |
 | `odds.replay(rolls, function)` | Runs the function once on those rolls. |
 | `Odds.uniform([a, b])`, `Odds.weighted([(a, 1), (b, 3)])`, `Odds.exactly([(a, Fraction(1, 4)), (b, Fraction(3, 4))])` | Makes a target. |
-| `odds.orderings(items)` | Lists each order of the items once, for a shuffle's target. It has no budget, and 12 different items need over 50 GB. |
+| `odds.orderings(items, max_items)` | Lists each order of the items once, for a shuffle's target. The limit is optional. |
 | `found.odds.compare_to(target)` | Returns a verdict. To compare two functions, pass `other.odds`. |
 
 | Verdict | What it means |
@@ -56,6 +56,8 @@ Change the roll to `at + dice.below(deck.size - at)`, and it prints `matches exa
 The default is `Budget { max_sequences: 1_000_000, max_rolls: 1_000 }`. Unfinished sequences count, so two six-sided dice take 1 + 6 + 36. `max_rolls` limits the length of each. Whatever lies beyond either limit is the unexplored remainder.
 
 The default covers a shuffle of 9 cards, in about a second and 350 MB. With a larger budget, 10 cards take ten times both, and `dice.below(1 << 32) % 6` takes about 90 seconds and hardly any memory. A full deck is out of reach, and gets the bounds 0 to 1, so measure a shuffle on a few cards.
+
+`orderings` fails with `TooManyItems`, before it lists anything, if the number of different orders times the length of the list is more than `max_items`. The default is 50,000,000, which allows 10 different cards and refuses 11.
 
 Each run starts from the first roll, so a search's time grows with the length of its sequences too. Long sequences of many different dice also make fractions with thousands of digits, and then each outcome's bounds take milliseconds to work out or print.
 
@@ -96,6 +98,7 @@ A panic reports any of these, and the proofs rely on that.
 - **The order of the search, and its budget.** It's compared run for run with a plain search, on generated functions that have retry loops, endless loops, dice of up to 2^62 sides and sequences of dozens of rolls. Their true probabilities are worked out another way, and have to lie within the bounds. That also covers an example being the most probable one, and the few lines that call your function and pass on its outcome. Searches of many different dice are timed against their rolls.
 - **Stopping a function that catches failures,** whether it catches some of them or does so at each level of a recursion.
 - **Noticing unrepeatable functions.** Generated functions misbehave at any run and any roll, and the search has to report the first contradiction, and report none if there was none. The last check of the examples is tried on sequences of up to 1,000 rolls.
-- `replay`, `orderings`, which targets `Odds.exactly` refuses, and the reason that's given for any refusal.
+- **That a list of orders is complete, and is refused just when it's over the limit.** Short lists are compared with a plain model, and long ones are counted by factorials.
+- `replay`, which targets `Odds.exactly` refuses, and the reason that's given for any refusal.
 - That differences are listed once each with the widest first, and that a fraction is in lowest terms, which `==` relies on.
 - `Fraction.to_float`, and all printed text, including that bounds are rounded outward.

@@ -53,9 +53,7 @@ pub fn replay<T: Owned, E>(
 
 // Returns each different order of the items once. A fair shuffle's target is `Odds.uniform` of
 // these. Fails before listing any if the orders would hold more than `max_items` items in all.
-pub fn orderings<T: Key + Copy + Owned>(
-  items: [T],
-  max_items: Int = 50_000_000,
-) -> List<List<T>> fails TooManyItems {
+pub fn orderings<T: Key + Copy + Owned>(items: [T], max_items: Int = 50_000_000) -> List<List<T>>
+    fails TooManyItems {
   arrangements.orderings(items, max_items)
 }

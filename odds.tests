@@ -163,6 +163,22 @@ test "a list with too many orders is refused" {
   expect orderings(cards) fails TooManyItems { max_items: 50_000_000 }
 }
 
+test "a refusal gives the limit, and suggests a shorter list" {
+  expect orderings(List.filled_by(52, card => card)) fails problem
+    and "{problem}"
+      == "the list's orders would hold more than 50,000,000 items in all (max_items), so try a shorter list"
+}
+
+test "a long list with few different orders is listed" {
+  expect orderings(List.filled(60, 0) + [1, 1]).size == 1_891
+}
+
+test "an answer of exactly the limit is allowed" {
+  expect orderings([1, 1, 2, 3], max_items: 48).size == 12
+  expect orderings([1, 1, 2, 3], max_items: 47) fails TooManyItems { max_items: 47 }
+  expect orderings(List<Int>(), max_items: 0) == [List<Int>()]
+}
+
 // A coin that lands on 0 whenever it's preceded by 200 tails.
 fn nearly_fair_coin(edit source: any Dice) -> Int {
   for _ in 0..200 {
