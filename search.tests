@@ -142,3 +142,38 @@ test "a function may run a search of its own" {
 
   expect found.odds.outcomes() == [1, 2, 3] and found.odds.probability(2) == Fraction(1, 3)
 }
+
+type Flaky {}
+
+// Fails the first time that it gets past its roll. From then on it returns the face, or rolls
+// again.
+fn fail_once(edit dice: any Dice, edit visits: Int, is_rolling_again: Bool) -> Int {
+  face = dice.below(2)
+  visits += 1
+  if visits == 1 { fail Flaky {} }
+  if is_rolling_again { dice.below(3) } else { face }
+}
+
+test "a failure that doesn't happen again is unrepeatable" {
+  (is_rolling_again, change) = each((false, "returned"), (true, "rolled a 3-sided die"))
+  var visits = 0
+  expect explore((edit dice) => {
+    fail_once(edit dice, edit visits, is_rolling_again)
+  }, Budget {}) fails Unrepeatable(problem)
+    and "{problem}"
+      == "unrepeatable: after the rolls [0], the function failed on one run, and {change} on another"
+}
+
+type Counted { failures: Int }
+
+test "the first of two failures reaches the caller, and the second costs no budget" {
+  budget = each(Budget {}, Budget { max_sequences: 3 })
+  var failures = 0
+  expect explore((edit dice) => {
+    if dice.below(2) == 0 { return 0 }
+    failures += 1
+    fail Counted { failures }
+  }, budget) fails Counted { failures: 1 }
+
+  expect failures == 2
+}
