@@ -3,7 +3,7 @@ import odds { Behavior, Budget, Dice, Unrepeatable }
 import sim
 import ./machines { Color, Machine, Shape, generated, sides_of, state_after }
 
-type Broken {}
+type Broken { run: Int }
 
 // One thing that a function can do after some rolls.
 type Act = roll(Int) | give(Color) | break_down
@@ -20,8 +20,11 @@ fn behavior(act: Act) -> Behavior {
 // has made `depth` rolls.
 data Glitch { run: Int, lasts: Bool, depth: Int, act: Act }
 
-// Watches a function from the inside, and keeps the first time that it contradicted itself.
+// Watches a function from the inside, and keeps the first time that it contradicted itself. The
+// function always fails where it would have given the color `broken`.
 type Witness {
+  broken: Color?,
+  failed_runs: List<(Int, List<Int>)> = [],
   depths: List<Int> = [],
   acts: Map<List<Int>, Act> = Map(),
   contradiction: (Int, Unrepeatable)? = none,
@@ -42,6 +45,7 @@ fn Witness.run(edit self, machine: Machine, glitch: Glitch?, edit dice: any Dice
   var at: Size = 0, rolls = List<Int>()
   loop {
     var act: Act = match machine[at] {
+      :give(color) if color == @broken => :break_down
       :give(color) => :give(color)
       :roll(bands) => :roll(sides_of(bands))
     }
@@ -55,7 +59,10 @@ fn Witness.run(edit self, machine: Machine, glitch: Glitch?, edit dice: any Dice
     @see(rolls, act)
     match act {
       :give(color) => return color
-      :break_down => fail Broken {}
+      :break_down => {
+        @failed_runs.push((run, rolls))
+        fail Broken { run }
+      }
       :roll(sides) => {
         face = dice.below(sides)
         rolls.push(face)
@@ -65,19 +72,32 @@ fn Witness.run(edit self, machine: Machine, glitch: Glitch?, edit dice: any Dice
   }
 }
 
+// Explores the function, and checks that what the caller is told fits what the witness saw.
+fn Witness.check_search(edit self, machine: Machine, glitch: Glitch?, budget: Budget) {
+  var reported: (Int, Unrepeatable)? = none, passed_on: Int? = none
+  _ = odds.explore((edit dice) => @run(machine, glitch, edit dice), budget) catch failure {
+    match failure {
+      Unrepeatable(problem) => reported = (@depths.size, problem)
+      Broken(own) => passed_on = own.run
+    }
+  }
+
+  expect reported == @contradiction
+
+  // Otherwise a failure reaches the caller, once the next run has failed after the same rolls.
+  if reported is none and @failed_runs.first() is some((run, rolls)) {
+    expect passed_on == run and @failed_runs == [(run, rolls), (run + 1, rolls)]
+    expect @depths.size == run + 2
+  }
+}
+
 type Sides = Int where 1 <= it <= 3
 type Mischief = roll(Sides) | give(Color) | break_down
 
-test "a search stops at the first contradiction, and says what it was" (
-  shape: Shape,
-  seed: Int,
-  most: u8,
-  mischief: Mischief,
-  lasts: Bool,
-) {
-  (machine, budget) = (generated(shape, seed), Budget { max_sequences: Int(most) + 1 })
-  var honest = Witness {}
-  _ = odds.explore((edit dice) => honest.run(machine, none, edit dice), budget)
+fn check_mischief(machine: Machine, broken: Color?, most: u8, mischief: Mischief, lasts: Bool) {
+  budget = Budget { max_sequences: Int(most) + 1 }
+  var honest = Witness { broken }
+  honest.check_search(machine, none, budget)
   expect honest.contradiction is none
 
   // The last runs and the last rolls are the easiest to overlook, so they're chosen more often.
@@ -89,16 +109,29 @@ test "a search stops at the first contradiction, and says what it was" (
     :break_down => :break_down
   }
 
-  var witness = Witness {}, reported: (Int, Unrepeatable)? = none
-  glitch = Glitch { run, lasts, depth, act }
-  _ = odds.explore((edit dice) => witness.run(machine, glitch, edit dice), budget) catch failure {
-    match failure {
-      Unrepeatable(problem) => reported = (witness.depths.size, problem)
-      Broken(_) => {}
-    }
-  }
+  var witness = Witness { broken }
+  witness.check_search(machine, Glitch { run, lasts, depth, act }, budget)
+}
 
-  expect reported == witness.contradiction
+test "a search stops at the first contradiction, and says what it was" (
+  shape: Shape,
+  seed: Int,
+  most: u8,
+  mischief: Mischief,
+  lasts: Bool,
+) {
+  check_mischief(generated(shape, seed), none, most, mischief, lasts)
+}
+
+test "a function that fails on some rolls is only accused if it contradicts itself" (
+  shape: Shape,
+  seed: Int,
+  broken: Color,
+  most: u8,
+  mischief: Mischief,
+  lasts: Bool,
+) {
+  check_mischief(generated(shape, seed), broken, most, mischief, lasts)
 }
 
 // Flips coins until one is heads or `most` are tails, and says whether all of them were tails.
