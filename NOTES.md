@@ -7,7 +7,7 @@ None.
 1. The probabilities of my outcomes and the unexplored remainder add up to exactly one.
 2. An outcome's true probability is never outside the bounds that I'm given, whatever the budget.
 3. My function is called biased only when the target lies outside those bounds, and is said to match only when every probability is known and is exactly the target's.
-4. If my function is seen to behave differently on identical rolls, I'm told so and get no odds. A repeatable function is never accused.
+4. If my function is seen to behave differently on identical rolls, I'm told so and get no odds. A repeatable function is never accused, even if it fails.
 5. An outcome's example rolls really lead to that outcome.
 6. More probable sequences are tried first, and the search keeps to my budget, unless my function catches every failure or never rolls.
 7. A list of orders is either complete or refused, and it's refused only when it's over the limit.
@@ -15,7 +15,7 @@ None.
 ## Other rules
 - Two functions are called different when one outcome's bounds have nothing in common. A bound that's only touched counts as met. Outcomes are judged one at a time, so two unfinished searches can be undecided though they can't be equal.
 - Each finished sequence is run twice, and each outcome's example once more at the end.
-- A function's own repeatable failure ends the search, and isn't an outcome.
+- A function's own repeatable failure ends the search, and isn't an outcome. A run that fails is repeated once, at no cost to the budget. If it fails again after the same rolls, the first failure reaches the caller, and the two aren't compared. Anything else is unrepeatable.
 - A function that can't be stopped doesn't panic. It runs until it ends by itself, as README.md warns.
 - Equally probable sequences are tried in the order in which their last die was reached, from its lowest face, so a search always gives the same results.
 - A one-sided die counts as a roll, and its face as a sequence.

@@ -63,9 +63,9 @@ Each run starts from the first roll, so a search's time grows with the length of
 
 ## Your function
 - **Its outcome has to work as a Map's key.** Turn a float into a number or a category first.
-- **It must depend on nothing but its rolls.** Otherwise `explore` fails with `Unrepeatable`, which has the rolls after which two runs differed. Each finished sequence is run twice to look for that, but a rare difference can go unseen.
+- **It must depend on nothing but its rolls.** Otherwise `explore` fails with `Unrepeatable`, which has the rolls after which two runs differed. Each sequence that finishes or fails is run twice to look for that, but a rare difference can go unseen.
 - **It's stopped by a failure.** A roll that the search hasn't chosen yet fails with `RunStopped`, so most runs end early. If your function catches that, the rest of its run is ignored, and gets random rolls and more failures until it ends. A loop that catches every failure can't be stopped, so it has to end by itself, whatever the budget.
-- **Its own failure ends the search,** and reaches the caller of `explore`. To count a failure, catch it by its type, as in `catch Rejected(_) { … }`, and return it as an outcome.
+- **Its own failure ends the search,** and reaches the caller of `explore` if the same rolls fail a second time. To count a failure, catch it by its type, as in `catch Rejected(_) { … }`, and return it as an outcome.
 - **It can only be stopped when it rolls.** A loop that never rolls hangs the search, and a panic ends it. `dice.below(0)` panics.
 
 ## What's proved
@@ -97,7 +97,7 @@ A panic reports any of these, and the proofs rely on that.
 ## What's only tested
 - **The order of the search, and its budget.** It's compared run for run with a plain search, on generated functions that have retry loops, endless loops, dice of up to 2^62 sides and sequences of dozens of rolls. Their true probabilities are worked out another way, and have to lie within the bounds. That also covers an example being the most probable one, and the few lines that call your function and pass on its outcome. Searches of many different dice are timed against their rolls.
 - **Stopping a function that catches failures,** whether it catches some of them or does so at each level of a recursion.
-- **Noticing unrepeatable functions.** Generated functions misbehave at any run and any roll, and the search has to report the first contradiction, and report none if there was none. The last check of the examples is tried on sequences of up to 1,000 rolls.
+- **Noticing unrepeatable functions.** Generated functions misbehave at any run and any roll, and the search has to report the first contradiction, and report none if there was none. Some of them also fail on certain rolls, and that has to be seen twice before it's passed on. The last check of the examples is tried on sequences of up to 1,000 rolls.
 - **That a list of orders is complete, and is refused just when it's over the limit.** Short lists are compared with a plain model, and long ones are counted by factorials.
 - `replay`, which targets `Odds.exactly` refuses, and the reason that's given for any refusal.
 - That differences are listed once each with the widest first, and that a fraction is in lowest terms, which `==` relies on.

@@ -82,7 +82,7 @@ pub Probe is Dice {
 fn Probe.new(script: [Roll]) -> Probe { Probe { script, spare: Spare.new() } }
 
 // Returns what the function does after the whole script, each of whose dice it has asked for
-// before. If it fails there, so does this.
+// before. If it fails there twice, this passes on the first failure.
 internal fn discover<T: Owned, E>(
   script: [Roll],
   function: fn(edit Probe) -> T fails RunStopped | E,
@@ -90,6 +90,10 @@ internal fn discover<T: Owned, E>(
   var probe = Probe.new(script)
   ending = probe.run(function) catch failure {
     probe.check_script(:failed)
+    if repeat(script, function) is some(again) {
+      fail Unrepeatable { rolls: faces(script), first: :failed, second: again.behavior() }
+    }
+
     fail failure
   }
 
@@ -116,12 +120,25 @@ internal fn confirm<T: Equal + Owned, E>(
     probe.script == script and probe.used == 0 and probe.unscripted_sides is none
   } except [function]
 
+  ending = repeat(script, function)
+  if ending is some(:outcome(again)) and again == outcome { return }
+  fail Unrepeatable {
+    rolls: faces(script),
+    first: :returned,
+    second: ending?.behavior() else :failed,
+  }
+}
+
+// Runs the function again on a script that it has followed to the end. Returns none if it fails
+// there.
+fn repeat<T: Owned, E>(
+  script: [Roll],
+  function: fn(edit Probe) -> T fails RunStopped | E,
+) -> Ending<T>? fails Unrepeatable {
   var probe = Probe.new(script)
   ending: Ending<T>? = probe.run(function) catch _ { none }
-  second = ending?.behavior() else :failed
-  probe.check_script(second)
-  if ending is some(:outcome(again)) and again == outcome { return }
-  fail Unrepeatable { rolls: faces(script), first: :returned, second }
+  probe.check_script(ending?.behavior() else :failed)
+  ending
 }
 
 fn Probe.run<T: Owned, E>(
