@@ -208,6 +208,16 @@ test "a fair retry loop is never called biased, whatever the budget" (max_sequen
   expect verdict == :undecided(found.odds.unexplored())
 }
 
+test "two unfinished searches are no further apart than one outcome's bounds allow" {
+  rising = explore((edit source) => source.below(8), Budget { max_sequences: 5 }).odds
+  falling = explore((edit source) => 7 - source.below(8), Budget { max_sequences: 7 }).odds
+  expect rising.unexplored() == Fraction(1, 2) and falling.unexplored() == Fraction(1, 4)
+  expect rising.bounds(0) == Bounds { low: Fraction(1, 8), high: Fraction(5, 8) }
+  expect falling.bounds(0) == Bounds { low: Fraction(0), high: Fraction(1, 4) }
+  expect rising.compare_to(falling) == :undecided(Fraction(5, 8))
+  expect falling.compare_to(rising) == :undecided(Fraction(5, 8))
+}
+
 test "an exact report has fractions and examples" {
   found = explore((edit source) => source.below(3) % 2)
   expect "{found}" == """

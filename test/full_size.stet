@@ -16,6 +16,16 @@ fn retry(edit dice: any Dice, sides: Int, kept: Int) -> Int {
   }
 }
 
+fn sum_of_dice(count: Size) -> Odds<Int> {
+  found = odds.explore((edit dice) => {
+    var sum = 0
+    for _ in 0..count { sum += dice.between(1, 6) }
+    sum
+  })
+
+  found.odds
+}
+
 fn uniform_below(count: Size) -> Odds<Int> { Odds.uniform(List.filled_by(count, face => face)) }
 
 fn check(is_true: Bool, what: Str) {
@@ -46,6 +56,18 @@ fn main() {
   check(
     skewed.odds.compare_to(uniform_below(1_000)) is :biased([widest, ..]) and widest.outcome == 999,
     "one missing face in a million is found",
+  )
+
+  check(
+    "{sum_of_dice(10).compare_to(sum_of_dice(11))}"
+      == "undecided: no outcome is off by more than 1",
+    "two searches that found nothing are at most 1 apart",
+  )
+
+  eight = sum_of_dice(8)
+  check(
+    "{eight.compare_to(eight)}" == "undecided: no outcome is off by more than 0.605",
+    "a search is no further from itself than its remainder",
   )
 
   more = odds.explore((edit dice) => dice.below(3_000_000) % 6, Budget { max_sequences: 3_000_001 })
