@@ -96,6 +96,38 @@ test "an outcome that only one side has is a bias, and the widest gap comes firs
     == [(2, "1/2"), (3, "1/3"), (1, "1/6")]
 }
 
+// The model tries both ends of each side's bounds, for every outcome and for one that's never seen.
+fn furthest_apart(first: Odds<Int>, second: Odds<Int>) -> Fraction {
+  var furthest = Fraction(0)
+  for outcome in first.outcomes() + second.outcomes() + [-1] {
+    (left, right) = (first.bounds(outcome), second.bounds(outcome))
+    for mine in [left.low, left.high] {
+      for theirs in [right.low, right.high] {
+        distance =
+          mine.checked_sub(theirs) else theirs.checked_sub(mine) else panic("one is larger")
+        if furthest.is_less_than(distance) { furthest = distance }
+      }
+    }
+  }
+
+  furthest
+}
+
+test "an undecided limit is the furthest apart that any outcome can be" (
+  mine: List<u8>,
+  theirs: List<u8>,
+  my_rest: u16,
+  their_rest: u16,
+) {
+  found = partial_odds(mine.map(weight => u64(weight)), u64(my_rest) + 1)
+  target = partial_odds(theirs.map(weight => u64(weight)) + [1], their_rest)
+  if found.compare_to(target) is :undecided(most) {
+    expect most == furthest_apart(found, target) and not Fraction(1).is_less_than(most)
+    expect target.compare_to(found) == :undecided(most)
+    if target.is_exact() { expect most == found.unexplored() }
+  }
+}
+
 // Each side shares out sixths between two outcomes and its remainder. Any sixth that lies within
 // both bounds shows that an outcome could have the same probability on both sides.
 test "every small pair of odds gets the verdict that a search of the sixths gives" {
@@ -116,7 +148,7 @@ test "every small pair of odds gets the verdict that a search of the sixths give
         :matches => expect mine == theirs and my_rest + their_rest == 0
         :undecided(most) => {
           expect apart.is_empty() and my_rest + their_rest > 0
-          expect most == Fraction(Int(my_rest + their_rest), 6)
+          expect most == furthest_apart(found, target)
         }
         :biased(differences) => {
           expect not apart.is_empty() and differences.map(each => each.outcome).sorted() == apart

@@ -115,6 +115,9 @@ pub fn doubt(found: Odds<Int>, target: Odds<Int>, outcome: Int) -> Doubt? {
     }
   }
 
+  // No probability can be off by more than 1, so a larger limit would say nothing.
+  claim if result is some(seen) { seen.most.numerator.value() <= seen.most.denominator.value() }
+
   :undecided(most) = found.compare_to(target) else return none
   (left, right) = (found.bounds(outcome), target.bounds(outcome))
   proof within_remainders(found, target, outcome, left.high, right.low, most)
