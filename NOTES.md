@@ -11,6 +11,7 @@ None.
 5. An outcome's example rolls really lead to that outcome.
 6. More probable sequences are tried first, and the search keeps to my budget, unless my function catches every failure or never rolls.
 7. A list of orders is either complete or refused, and it's refused only when it's over the limit.
+8. In an undecided verdict, no outcome's true probabilities are further apart than the limit, and the limit is never above 1.
 
 ## Other rules
 - Two functions are called different when one outcome's bounds have nothing in common. A bound that's only touched counts as met. Outcomes are judged one at a time, so two unfinished searches can be undecided though they can't be equal.

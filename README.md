@@ -50,7 +50,7 @@ Change the roll to `at + dice.below(deck.size - at)`, and it prints `matches exa
 |-|-|
 | `:matches` | Nothing is unexplored, and every probability is exactly the target's. |
 | `:biased(differences)` | For each of these outcomes, the target lies outside the bounds. |
-| `:undecided(most)` | No bias was proven, and no outcome is off by more than `most`. This is the best that a retry loop can get, so check that `most` is small. |
+| `:undecided(most)` | No bias was proven, and no outcome is off by more than `most`. Against an exact target, that's the unexplored remainder. This is the best that a retry loop can get, so check that `most` is small. |
 
 ## Budgets
 The default is `Budget { max_sequences: 1_000_000, max_rolls: 1_000 }`. Unfinished sequences count, so two six-sided dice take 1 + 6 + 36. `max_rolls` limits the length of each. Whatever lies beyond either limit is the unexplored remainder.
@@ -79,7 +79,7 @@ Each run starts from the first roll, so a search's time grows with the length of
 **The verdict**
 - An outcome is listed as biased exactly when its bounds and the target's have no value in common.
 - A difference has its outcome's bounds on each side, and its gap is the distance between them. So any probabilities within those bounds are at least that far apart.
-- The limit in `:undecided` is the two remainders added together, and any probabilities within an outcome's bounds are at most that far apart.
+- The limit in `:undecided` is the furthest apart that the bounds allow any one outcome's probabilities to be, counting an outcome that neither side has seen. So any probabilities within an outcome's bounds are at most that far apart, and the limit is never above 1.
 - The verdict is `:matches` exactly when nothing is unexplored on either side and all of the probabilities are equal.
 
 **The parts**

@@ -1,12 +1,13 @@
 // This file is only here for its proofs, which are about what a caller sees through several calls.
 part truth, proofs/pruning, proofs/ratios
 
+import big { Nat }
 import ./account {
   Finished, are_distinct, are_whole, combinations, share, share_is, share_of, share_of_all,
   shares_scale,
 }
 import ./dice { Dice }
-import ./distribution { Bounds, Odds, are_apart, is_above, is_both_remainders }
+import ./distribution { Bounds, Odds, are_apart, covers_leads, is_furthest_apart, lead }
 import ./fraction { Fraction, ratios_compare }
 import ./odds { Budget, Exploration }
 import ./probe { Roll }
@@ -120,8 +121,9 @@ pub fn doubt(found: Odds<Int>, target: Odds<Int>, outcome: Int) -> Doubt? {
 
   :undecided(most) = found.compare_to(target) else return none
   (left, right) = (found.bounds(outcome), target.bounds(outcome))
-  proof within_remainders(found, target, outcome, left.high, right.low, most)
-  proof within_remainders(target, found, outcome, right.high, left.low, most)
+  proof limit_is_a_probability(found, target, most)
+  proof within_limit(found, target, outcome, left.high, right.low, most)
+  proof within_limit(target, found, outcome, right.high, left.low, most)
   prove every mine: Fraction {
     every theirs: Fraction {
       if left.allows(mine) and right.allows(theirs) {

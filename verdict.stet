@@ -48,9 +48,10 @@ pub fn Odds.compare_to(self, target: Odds<T>) -> Verdict<T> {
     every listed in differences { listed.describes(self, target) }
   }
 
-  claim if result is :undecided(most) { is_both_remainders(most, self, target) }
+  claim if result is :undecided(most) { is_furthest_apart(most, self, target) }
 
-  apart = outcomes_above(self, target) + outcomes_above(target, self)
+  (mine, theirs) = (leads_over(self, target), leads_over(target, self))
+  apart = mine.above + theirs.above
 
   // The verdict rests on this: both directions together list just the outcomes that are apart.
   prove every outcome: T { apart.has(outcome) == are_apart(self, target, outcome) }
@@ -60,31 +61,53 @@ pub fn Odds.compare_to(self, target: Odds<T>) -> Verdict<T> {
   }
 
   if @is_exact() and target.is_exact() { return :matches }
-  :undecided(@unexplored().add(target.unexplored()))
+  widest = if mine.widest.compare(theirs.widest) < 0 { theirs.widest } else { mine.widest }
+  :undecided(Fraction.of(widest, @whole.mul(target.whole)))
 }
 
-// Returns the outcomes whose lower bound in `upper` is above their upper bound in `lower`.
-fn outcomes_above<T: Key + Copy + Owned>(upper: Odds<T>, lower: Odds<T>) -> List<T> {
-  claim every outcome: T { result.has(outcome) == is_above(upper, lower, outcome) }
+// The outcomes whose lower bound on one side is above their upper bound on the other, and the
+// widest `lead` that any outcome has there.
+data Leads<T: Owned> { above: List<T>, widest: Nat }
 
-  var above = List<T>()
+// Finds both in one pass, since multiplying long weights is most of a comparison's time.
+fn leads_over<T: Key + Copy + Owned>(upper: Odds<T>, lower: Odds<T>) -> Leads<T> {
+  claim every outcome: T { result.above.has(outcome) == is_above(upper, lower, outcome) }
+  claim covers_leads(result.widest.value(), upper, lower)
+    and is_a_lead(result.widest.value(), upper, lower)
+
+  // No outcome that `upper` hasn't seen can lead by more than one that neither side has.
+  var above = List<T>(), widest = upper.remainder.mul(lower.whole)
+  both_remainders = widest.add(lower.remainder.mul(upper.whole))
   for outcome, _ in upper.weights {
     invariant every other: T {
       above.has(other) == (not _rest.has(other) and is_above(upper, lower, other))
     }
 
-    if exceeds(upper, lower, outcome) { above.push(outcome) }
+    invariant every other: T {
+      _rest.has(other) or lead(upper, lower, other) <= widest.value()
+    }
+
+    invariant widest.value() >= unseen_lead(upper, lower)
+      and is_a_lead(widest.value(), upper, lower)
+
+    // Bounds are apart just when the lead is more than both of their widths.
+    prove is_above(upper, lower, outcome) == (lead(upper, lower, outcome) > both_remainders.value())
+    ahead = lead_of(upper, lower, outcome) else continue
+    if ahead.compare(both_remainders) > 0 { above.push(outcome) }
+    if ahead.compare(widest) > 0 { widest = ahead }
   }
 
-  above
+  Leads { above, widest }
 }
 
-fn exceeds<T: Key + Copy + Owned>(upper: Odds<T>, lower: Odds<T>, outcome: T) -> Bool {
-  claim result == is_above(upper, lower, outcome)
+// Returns none if the lead is negative.
+fn lead_of<T: Key + Copy + Owned>(upper: Odds<T>, lower: Odds<T>, outcome: T) -> Nat? {
+  claim (result is none) == (lead(upper, lower, outcome) < 0)
+  claim if result is some(ahead) { ahead.value() == lead(upper, lower, outcome) }
 
-  least = upper.weights.get(outcome) else return false
-  most = lower.remainder.add(lower.weights.get(outcome) else Nat.zero())
-  least.mul(lower.whole).compare(most.mul(upper.whole)) > 0
+  most = upper.remainder.add(upper.weights.get(outcome) else Nat.zero())
+  least = lower.weights.get(outcome) else Nat.zero()
+  most.mul(lower.whole).checked_sub(least.mul(upper.whole))
 }
 
 fn Odds.differences(self, target: Odds<T>, apart: [T]) -> List<Difference<T>> {
@@ -127,16 +150,45 @@ pub spec fn Difference.describes<T: Key + Copy + Owned>(
     and (@found.low.is_sum(@expected.high, @gap) or @expected.low.is_sum(@found.high, @gap))
 }
 
-// Whether a fraction is the sum of what's unexplored on each side.
-pub spec fn is_both_remainders<T: Key + Copy + Owned>(
+// Whether no outcome's probabilities can be more than `most` apart, and some outcome's can be
+// exactly that. An outcome that neither side has seen counts too.
+pub spec fn is_furthest_apart<T: Key + Copy + Owned>(
   most: Fraction,
   first: Odds<T>,
   second: Odds<T>,
 ) -> Bool {
-  most.is_ratio(
-    first.remainder.value() * second.whole.value() + second.remainder.value() * first.whole.value(),
-    first.whole.value() * second.whole.value(),
-  )
+  any widest: Nat {
+    most.is_ratio(widest.value(), first.whole.value() * second.whole.value())
+      and covers_leads(widest.value(), first, second)
+      and covers_leads(widest.value(), second, first)
+      and (is_a_lead(widest.value(), first, second) or is_a_lead(widest.value(), second, first))
+  }
+}
+
+// Whether no outcome's lead is more than `weight`.
+pub spec fn covers_leads<T: Key + Copy + Owned>(
+  weight: Int,
+  upper: Odds<T>,
+  lower: Odds<T>,
+) -> Bool {
+  unseen_lead(upper, lower) <= weight and every outcome: T { lead(upper, lower, outcome) <= weight }
+}
+
+// Whether some outcome's lead is exactly `weight`.
+pub spec fn is_a_lead<T: Key + Copy + Owned>(weight: Int, upper: Odds<T>, lower: Odds<T>) -> Bool {
+  unseen_lead(upper, lower) == weight or any outcome: T { lead(upper, lower, outcome) == weight }
+}
+
+// An outcome's upper bound in `upper` minus its lower bound in `lower`. It's a weight out of the
+// product of their wholes, so that no outcome needs a division.
+pub spec fn lead<T: Key + Copy + Owned>(upper: Odds<T>, lower: Odds<T>, outcome: T) -> Int {
+  (upper.weight_of(outcome) + upper.remainder.value()) * lower.whole.value()
+    - lower.weight_of(outcome) * upper.whole.value()
+}
+
+// The lead of an outcome that neither side has seen.
+pub spec fn unseen_lead<T: Key + Copy + Owned>(upper: Odds<T>, lower: Odds<T>) -> Int {
+  upper.remainder.value() * lower.whole.value()
 }
 
 // Whether an outcome would be more probable in `upper`, even if it got none of that side's

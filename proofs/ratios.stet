@@ -33,8 +33,8 @@ proof fn keeps_sign(a: Int, b: Int, c: Int, d: Int) {
   claim (a < 0 or c >= 0) and (a <= 0 or c > 0)
 }
 
-// If `upper` isn't above `lower`, its upper bound is within both remainders of their lower bound.
-proof fn within_remainders(
+// An outcome's upper bound in `upper` is within the limit of its lower bound in `lower`.
+proof fn within_limit(
   upper: Odds<Int>,
   lower: Odds<Int>,
   outcome: Int,
@@ -42,7 +42,7 @@ proof fn within_remainders(
   low: Fraction,
   most: Fraction,
 ) {
-  require not is_above(upper, lower, outcome), is_both_remainders(most, upper, lower)
+  require is_furthest_apart(most, upper, lower) or is_furthest_apart(most, lower, upper)
   require high.is_ratio(upper.weight_of(outcome) + upper.remainder.value(), upper.whole.value())
   require low.is_ratio(lower.weight_of(outcome), lower.whole.value())
   claim excess(high, low, most) <= 0
@@ -50,9 +50,39 @@ proof fn within_remainders(
   (mine, theirs) = (upper.whole.value(), lower.whole.value())
   a = (upper.weight_of(outcome) + upper.remainder.value()) * theirs
   b = lower.weight_of(outcome) * mine
-  c = upper.remainder.value() * theirs + lower.remainder.value() * mine
-  prove a - b - c <= 0
-  excess_of_ratios(high, low, most, a, b, c, mine * theirs)
+  prove every c: Nat {
+    if most.is_ratio(c.value(), mine * theirs) and lead(upper, lower, outcome) <= c.value() {
+      excess(high, low, most) <= 0
+    }
+  } by {
+    excess_of_ratios(high, low, most, a, b, c.value(), mine * theirs)
+  }
+}
+
+// The limit is some outcome's lead, so it's at most 1.
+proof fn limit_is_a_probability(first: Odds<Int>, second: Odds<Int>, most: Fraction) {
+  require is_furthest_apart(most, first, second)
+  claim most.numerator.value() <= most.denominator.value()
+
+  whole = first.whole.value() * second.whole.value()
+  leads_fit(first, second)
+  leads_fit(second, first)
+  prove any widest: Nat {
+    most.is_ratio(widest.value(), whole) and widest.value() <= whole
+  }
+}
+
+// No upper bound is above 1, so no lead is.
+proof fn leads_fit(upper: Odds<Int>, lower: Odds<Int>) {
+  claim covers_leads(upper.whole.value() * lower.whole.value(), upper, lower)
+
+  prove upper.remainder.value() <= upper.whole.value()
+  prove every outcome: Int {
+    lead(upper, lower, outcome) <= upper.whole.value() * lower.whole.value()
+  } by {
+    prove upper.weight_of(outcome) + upper.remainder.value() <= upper.whole.value()
+    prove lower.weight_of(outcome) >= 0
+  }
 }
 
 proof fn excess_of_ratios(
