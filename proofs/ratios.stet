@@ -64,12 +64,8 @@ proof fn limit_is_a_probability(first: Odds<Int>, second: Odds<Int>, most: Fract
   require is_furthest_apart(most, first, second)
   claim most.numerator.value() <= most.denominator.value()
 
-  whole = first.whole.value() * second.whole.value()
   leads_fit(first, second)
   leads_fit(second, first)
-  prove any widest: Nat {
-    most.is_ratio(widest.value(), whole) and widest.value() <= whole
-  }
 }
 
 // No upper bound is above 1, so no lead is.
@@ -81,7 +77,6 @@ proof fn leads_fit(upper: Odds<Int>, lower: Odds<Int>) {
     lead(upper, lower, outcome) <= upper.whole.value() * lower.whole.value()
   } by {
     prove upper.weight_of(outcome) + upper.remainder.value() <= upper.whole.value()
-    prove lower.weight_of(outcome) >= 0
   }
 }
 
