@@ -1,5 +1,5 @@
 // Lists the most orders that the default limit allows, and checks that refusals are quick.
-import odds { TooManyItems }
+import odds { Dice, Odds, TooManyItems }
 
 fn check_refused(what: Str, cards: [Int]) {
   start = Clock.monotonic()
@@ -18,7 +18,22 @@ fn check_count(what: Str, orders: [List<Int>], count: Size) {
 
 fn different(count: Size) -> List<Int> { List.filled_by(count, card => card) }
 
+// The README's example, as a newcomer would try it.
+fn judge_shuffle(cards: [Int]) -> Text {
+  found = odds.explore((edit dice) => {
+    var deck = copy cards
+    for at in 0..deck.size { deck.swap(at, dice.below(deck.size)) }
+    deck
+  })
+
+  orders = odds.orderings(cards) catch problem { return "{problem}" }
+  "{found.odds.compare_to(Odds.uniform(orders))}"
+}
+
 fn main() {
+  printed = judge_shuffle(different(52))
+  if not printed.ends_with("try a shorter list") { panic("a full deck gave {printed}") }
+
   check_refused("52 cards", different(52))
   check_refused("11 cards", different(11))
   check_refused("a million cards", different(1_000_000))
