@@ -4,14 +4,15 @@
 None.
 
 ## Rules that must always hold
-1. The probabilities of my outcomes and the unexplored remainder add up to exactly one.
-2. An outcome's true probability is never outside the bounds that I'm given, whatever the budget.
+1. The probabilities of my outcomes and the unexplored remainder add up to exactly one, with any mix of rolls.
+2. An outcome's true probability is never outside the bounds that I'm given, whatever the budget, and through any number of stages.
 3. My function is called biased only when the target lies outside those bounds, and is said to match only when every probability is known and is exactly the target's.
 4. If my function is seen to behave differently on identical rolls, I'm told so and get no odds. A repeatable function is never accused, even if it fails.
 5. An outcome's example rolls really lead to that outcome.
 6. More probable sequences are tried first, and the search keeps to my budget, unless my function catches every failure or never rolls.
 7. A list of orders is either complete or refused, and it's refused only when it's over the limit.
 8. In an undecided verdict, no outcome's true probabilities are further apart than the limit, and the limit is never above 1.
+9. On any fair source of plain rolls, a chance, a pick or a draw that's accepted has exactly the odds that a search gives it, and never lands on a face of weight 0.
 
 ## Other rules
 - Two functions are called different when one outcome's bounds have nothing in common. A bound that's only touched counts as met. Outcomes are judged one at a time, so two unfinished searches can be undecided though they can't be equal.
@@ -19,10 +20,13 @@ None.
 - A function's own repeatable failure ends the search, and isn't an outcome. A run that fails is repeated once, at no cost to the budget. If it fails again after the same rolls, the first failure reaches the caller, and the two aren't compared. Anything else is unrepeatable.
 - A function that can't be stopped doesn't panic. It runs until it ends by itself, as README.md warns.
 - Equally probable sequences are tried in the order in which their last die was reached, from its lowest face, so a search always gives the same results.
-- A one-sided die counts as a roll, and its face as a sequence.
+- A one-sided die counts as a roll, and its face as a sequence. So does a chance, a pick or a draw with one possible face. A face of weight 0 is never tried, and costs nothing.
+- Two rolls are the same if they have as many faces, and each face has the same probability. Faces of weight 0 count, and a draw's outcomes don't. If only the weights differed, both behaviors in `Unrepeatable` are `:rolled` with the same number.
+- A draw from unfinished odds is recorded as a limit once the search reaches it, even if the budget runs out before its faces are tried. One that lies beyond `max_rolls` isn't made, so only `max_rolls` is named.
+- A source that only has plain rolls is real dice, even if it passes them on to a search. It gets one die with a side for each unit of weight, with no reducing, or 256-sided dice if that's more sides than an Int can count.
 - Outcomes are listed in the order found. Differences are listed with the widest gap first.
 - A target is refused if it lists an outcome twice, has a negative weight or no weight at all, or has fractions that don't add up to one. An outcome that it leaves out has the probability 0.
-- A function that catches the failure of its dice, in a search or a replay, gets 1,000 random rolls, then 1,000 failures, then 2,000 rolls, 4,000 failures and so on. Those don't count toward the budget.
-- `replay` fails with `WrongRolls` if there are too few rolls or too many, or if one isn't on its die. If the function fails by itself first, that failure is passed on, even with rolls left over.
+- A function that catches the failure of its dice, in a search or a replay, gets 1,000 random rolls, then 1,000 failures, then 2,000 rolls, 4,000 failures and so on. Those don't count toward the budget. A draw from odds that have no outcome fails every time.
+- `replay` fails with `WrongRolls` if there are too few rolls or too many, or if one isn't on its die, as a face of weight 0 isn't. If the function fails by itself first, that failure is passed on, even with rolls left over.
 - Printed bounds are rounded outward to 12 digits, a gap down to 3, and a remainder up to 3. An exact probability whose denominator needs more than 64 bits is printed as "about" a decimal.
 - A function that's being explored may run a search of its own, but that search mustn't roll the outer dice. That panics, unless the failure is caught, and then each of the inner runs uses up more of the outer rolls.
