@@ -1,6 +1,7 @@
 // The source of rolls that a randomized function is written against.
 import big { Nat }
 import random
+import ./distribution { Odds }
 import ./weights { Weights }
 
 // A function that takes `edit dice: any Dice` can be explored, replayed, and shipped with a
@@ -20,6 +21,21 @@ pub trait Dice {
 
     by_plain_rolls(edit self, weights)
   }
+
+  // The same for the faces of unfinished odds, which real dice refuse.
+  roll_unfinished(edit self, weights: Weights) -> Int fails Self.Failure | UnfinishedOdds {
+    claim if succeeds { weights.weight_of(result) > 0 }
+
+    fail UnfinishedOdds {}
+  }
+}
+
+// Real dice were asked to draw from odds that leave something unexplored. They'd have to share that
+// out among the known outcomes, which would change their probabilities.
+pub data UnfinishedOdds {}
+
+pub UnfinishedOdds is Shown {
+  fn text(self) -> Text { "the odds are unfinished, so real dice can't draw from them" }
 }
 
 random.Rng is Dice {
@@ -50,7 +66,16 @@ pub fn Dice.pick(edit self, weights: [Int]) -> Int fails Self.Failure {
   require weights.all(weight => weight >= 0), weights.any(weight => weight > 0)
   claim if succeeds { 0 <= result < weights.size and weights[result] > 0 }
 
-  @roll_weighted(Weights.of(weights))
+  @roll_weighted(Weights.of_list(weights))
+}
+
+// Returns an outcome with its probability in `odds`. Its face is its position in `odds.outcomes()`.
+pub fn Dice.draw<T: Key + Copy + Owned>(edit self, odds: Odds<T>) -> T
+    fails Self.Failure | UnfinishedOdds {
+  claim if succeeds { odds.weight_of(result) > 0 }
+
+  face = if odds.is_exact() { @roll_weighted(odds.faces) } else { @roll_unfinished(odds.faces) }
+  odds.outcome_at(face)
 }
 
 // Lays the weights end to end, and returns the face under a random point.

@@ -12,6 +12,7 @@ import ./replay as replaying
 import ./search
 
 pub trait Dice = dice.Dice
+pub type UnfinishedOdds = dice.UnfinishedOdds
 pub type Fraction = fraction.Fraction
 
 pub type Behavior = probe.Behavior

@@ -1,7 +1,7 @@
 // Checks the weighted rolls on sources that only have plain rolls. Their exact odds are found by
 // passing those rolls on to a search.
 import big { Nat }
-import odds { Budget, Dice, Fraction, Odds }
+import odds { Budget, Dice, Fraction, Odds, UnfinishedOdds }
 import random
 
 // A user's own source. It can't hold a search's dice, so it fails when it needs another roll.
@@ -86,4 +86,46 @@ test "the ordinary generator never lands on a weight of 0" (seed: Int, weights: 
   listed: List<Int> = weights.flat_map(weight => [0, Int(weight)]) + [1, 0]
   expect listed[rng.pick(listed)] > 0
   expect not rng.chance_of(0, 5) and rng.chance_of(5, 5)
+}
+
+const loot = Odds.weighted([(70, 0), (30, 5), (50, 0), (10, 1), (20, 0)])
+
+test "a draw on a plain source matches its odds, which may be a constant" {
+  found = on_plain_source((edit source) => source.draw(loot))
+  expect found.compare_to(loot) == :matches and found.outcomes() == [30, 10]
+}
+
+test "a draw on a plain source has its odds, however long the fractions are" (seed: Int) {
+  var rng = random.new(seed)
+  weights = List.filled_by(5, _ => Nat.from_bytes(rng.bytes(40 * rng.below(3)))) + [huge()]
+  var whole = Nat.zero()
+  for weight in weights { whole = whole.add(weight) }
+  target = Odds.exactly(List.filled_by(6, at => (-at, Fraction.of(weights[at], whole))))
+  found = on_plain_source((edit source) => source.draw(target))
+  expect found.compare_to(target) is not :biased(_) and found.unexplored().to_float() < 1e-23
+  expect found.outcomes().all(outcome => not weights[-outcome].is_zero())
+}
+
+fn huge() -> Nat { Nat.from_u64(3).pow(400) }
+
+test "the rarest outcome of a draw can be reached" {
+  rare = Fraction.of(Nat.from_u64(1), huge())
+  target = Odds.exactly([(0, try Fraction(1).checked_sub(rare)), (1, rare)])
+
+  // The rare outcome has the last 2^-633.98 of the range.
+  (last, expected) = each((128, 0), (255, 1))
+  var source = PlainSource { faces: List.filled(79, 255) + [last] }
+  expect source.draw(target) == expected and source.used == 80
+}
+
+test "real dice refuse unfinished odds before they roll" {
+  found = odds.explore((edit dice) => dice.below(8), Budget { max_sequences: each(0, 5, 8) })
+  var rng = random.new(1), twin = random.new(1), source = PlainSource { faces: [] }
+  for _ in 0..100 {
+    expect rng.draw(found.odds) fails UnfinishedOdds(refusal)
+      and "{refusal}" == "the odds are unfinished, so real dice can't draw from them"
+  }
+
+  expect rng.next() == twin.next()
+  expect source.draw(found.odds) fails UnfinishedOdds {}
 }
