@@ -1,6 +1,7 @@
 // Runs a function once, on rolls that the caller chooses.
 import ./dice { Dice }
 import ./spare { Spare }
+import ./weights { Weights }
 
 // The rolls aren't a sequence that the function can make. The first `used` of them did fit.
 pub data WrongRolls { used: Size, reason: Misfit }
@@ -31,6 +32,18 @@ pub ReplayDice is Dice {
     if not 0 <= face < sides { fail @refuse(:out_of_range) }
     @used += 1
     face
+  }
+
+  fn roll_weighted(edit self, weights: Weights) -> Int fails WrongRolls {
+    if @problem is some(caught) { return @spare.roll(weights) else fail caught }
+    face = @rolls.get(@used) else fail @refuse(:too_few)
+    if not weights.allows(face) { fail @refuse(:out_of_range) }
+    @used += 1
+    face
+  }
+
+  fn roll_unfinished(edit self, weights: Weights) -> Int fails WrongRolls {
+    @roll_weighted(weights)
   }
 }
 

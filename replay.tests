@@ -1,4 +1,6 @@
 import random
+import ./distribution { Odds }
+import ./search { Budget, explore }
 
 fn two_dice(edit dice: any Dice) -> (Int, Int) { (dice.between(1, 6), dice.below(4)) }
 
@@ -52,4 +54,44 @@ test "the function's own failure is passed on, unless wrong rolls caused it" {
 test "the same function runs on a real generator" (seed: Int) {
   var rng = random.new(seed), twin = random.new(seed)
   expect two_dice(edit rng) == (1 + twin.below(6), twin.below(4))
+}
+
+fn weighted_rolls(edit dice: any Dice) -> (Bool, Int, Int) {
+  target = Odds.weighted([(70, 0), (30, 5), (10, 1)])
+  (dice.chance_of(6, 1_000), dice.pick([1, 0, 6, 3]), dice.draw(target))
+}
+
+test "a chance, a pick and a draw each take one face" {
+  expect replay([0, 3, 1], (edit dice) => weighted_rolls(edit dice)) == (false, 3, 30)
+  expect replay([1, 0, 2], (edit dice) => weighted_rolls(edit dice)) == (true, 0, 10)
+}
+
+test "a face of weight 0 isn't on its die" {
+  (rolls, fitted) = each<(List<Int>, Int)>(
+    ([2, 0, 1], 0),
+    ([0, 1, 1], 1),
+    ([0, -1, 1], 1),
+    ([0, 0, 0], 2),
+    ([0, 0, 3], 2),
+  )
+
+  expect replay(rolls, (edit dice) => weighted_rolls(edit dice)) fails WrongRolls {
+    used,
+    reason: :out_of_range,
+  } and used == fitted
+}
+
+test "unfinished odds can be drawn from, and have just the faces that were found" {
+  half = explore((edit dice) => 7 - dice.below(8), Budget { max_sequences: 5 }).odds
+  expect replay([3], (edit dice) => dice.draw(half)) == 4
+  expect replay([4], (edit dice) => dice.draw(half)) fails WrongRolls { reason: :out_of_range, .. }
+  expect replay([], (edit dice) => dice.draw(half)) fails WrongRolls { reason: :too_few, .. }
+}
+
+test "a loop that retries every failure of a pick still ends" {
+  expect replay([0], (edit dice) => {
+    loop {
+      return dice.pick([0, 1]) catch _ { continue }
+    }
+  }) fails WrongRolls { used: 0, reason: :out_of_range }
 }

@@ -1,6 +1,8 @@
 // Brings a run to an end after its dice have failed and the function has caught that. Whatever it
 // does from then on is ignored.
 import random
+import ./dice { by_plain_rolls }
+import ./weights { Weights }
 
 // A loop that retries every failure only ends if it gets rolls, and one that waits for a rare face
 // only ends if it gets a failure. So these dice take turns at each, and the turns keep doubling.
@@ -16,7 +18,18 @@ internal fn Spare.below(edit self, sides: Int) -> Int? {
   require sides >= 1
   claim if result is some(face) { 0 <= face < sides }
 
+  if @takes_a_roll() { @rng.below(sides) } else { none }
+}
+
+// The same for a weighted roll. Unfinished odds give one of the faces that they have, if any.
+internal fn Spare.roll(edit self, weights: Weights) -> Int? {
+  claim if result is some(face) { weights.weight_of(face) > 0 }
+
+  if @takes_a_roll() and weights.sides() > 0 { by_plain_rolls(edit @rng, weights) } else { none }
+}
+
+fn Spare.takes_a_roll(edit self) -> Bool {
   turn = (@asked / first_turn).bit_width()
   @asked += 1
-  if turn % 2 == 0 { @rng.below(sides) } else { none }
+  turn % 2 == 0
 }

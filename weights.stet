@@ -50,6 +50,24 @@ internal fn Weights.sides(self) -> Size {
   }
 }
 
+internal fn Weights.weight(self, face: Int) -> Nat {
+  require 0 <= face < @sides()
+  claim result.value() == @weight_of(face)
+
+  match self {
+    :listed(listed) => Nat.from_u64(u64(listed.each[face]))
+    :summed(summed) =>
+      summed.starts[face + 1].checked_sub(summed.starts[face]) else panic("the starts are in order")
+  }
+}
+
+// Returns true if the roll can land on this face.
+internal fn Weights.allows(self, face: Int) -> Bool {
+  claim result == (@weight_of(face) > 0)
+
+  0 <= face < @sides() and not @weight(face).is_zero()
+}
+
 // Returns the weight of all the faces together.
 internal fn Weights.total(self) -> Nat {
   match self {
