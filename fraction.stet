@@ -60,7 +60,28 @@ pub fn Fraction.mul(self, other: Fraction) -> Fraction {
     @denominator.value() * other.denominator.value(),
   )
 
-  Fraction.of(@numerator.mul(other.numerator), @denominator.mul(other.denominator))
+  // Reducing first is much quicker when one fraction is long and the other is short.
+  left = Fraction.of(@numerator, other.denominator)
+  right = Fraction.of(other.numerator, @denominator)
+  Fraction {
+    numerator: left.numerator.mul(right.numerator),
+    denominator: left.denominator.mul(right.denominator),
+  }
+}
+
+// Returns one of this many equal parts of the fraction.
+internal fn Fraction.part(self, parts: Int) -> Fraction {
+  require parts >= 1
+
+  // That's every probability in a search of plain dice, and there's nothing to reduce.
+  if @numerator.to_u64() == 1 {
+    return Fraction {
+      numerator: @numerator,
+      denominator: @denominator.mul(Nat.from_u64(u64(parts))),
+    }
+  }
+
+  @mul(Fraction(1, parts))
 }
 
 // Returns the nearest float, which is infinite if the fraction is too large for any other.

@@ -1,11 +1,11 @@
 // Runs a function on each sequence of rolls, with the most probable first.
-import big { Nat }
 import ./account {
   Finished, accounts_for, are_distinct, are_whole, combinations, share_is, share_of, share_of_all,
   shares_scale,
 }
 import ./decimals { decimal }
 import ./distribution { Odds }
+import ./fraction { Fraction }
 import ./frontier { Frontier }
 import ./ledger { Ledger, LevelId, first_level }
 import ./probe { Probe, Roll, RunStopped, Unrepeatable, confirm, discover, faces }
@@ -142,7 +142,7 @@ fn Search.try_all<T: Key + Copy + Owned, E>(
   proved require @ledger.is_one_in(first_level, 1)
 
   if not @spend() { return }
-  @try_sequence(:empty, [], first_level, Nat.from_u64(1), function)
+  @try_sequence(:empty, [], first_level, Fraction(1), function)
 
   // A longer sequence is never more probable than its beginning, so the group in hand can be
   // finished before any fork that it reaches.
@@ -158,7 +158,7 @@ fn Search.try_all<T: Key + Copy + Owned, E>(
 
         if not @spend() { return }
         script.push(Roll { sides, face })
-        @try_sequence(:after(fork, face), script, level, group.one_in, function)
+        @try_sequence(:after(fork, face), script, level, group.probability, function)
         _ = script.pop()
       }
     }
@@ -182,7 +182,7 @@ fn Search.try_sequence<T: Key + Copy + Owned, E>(
   sequence: Sequence,
   script: [Roll],
   level: LevelId,
-  one_in: Nat,
+  probability: Fraction,
   function: fn(edit Probe) -> T fails RunStopped | E,
 ) fails Unrepeatable | E {
   proved require script == @tree.path(sequence) and @has_level(sequence, level)
@@ -207,7 +207,7 @@ fn Search.try_sequence<T: Key + Copy + Owned, E>(
     :wants(_) if script.size >= @budget.max_rolls => @effort.hit_max_rolls = true
     :wants(sides) => {
       fork = @add_fork(sequence, level, sides)
-      @frontier.add(one_in.mul(Nat.from_u64(u64(sides))), fork)
+      @frontier.add(probability.part(sides), fork)
     }
   }
 }
