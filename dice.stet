@@ -1,11 +1,11 @@
 // The source of rolls that a randomized function is written against.
-import big { Nat }
+import big { Integer, Nat }
 import random
 import ./distribution { Odds }
-import ./weights { Weights }
 
 // A function that takes `edit dice: any Dice` can be explored, replayed, and shipped with a
-// `random.Rng`, so the code that's measured is the code that runs.
+// `random.Rng`, so the code that's measured is the code that runs. A source of your own only needs
+// `below`, and its other rolls are made from that.
 pub trait Dice {
   type Failure
 
@@ -14,19 +14,21 @@ pub trait Dice {
     require sides >= 1
     claim if succeeds { 0 <= result < sides }
 
-  // Returns a face in proportion to its weight. A source of your own can leave this out, and then
-  // it's made from plain rolls.
-  roll_weighted(edit self, weights: Weights) -> Int fails Self.Failure {
-    claim if succeeds { weights.weight_of(result) > 0 }
+  // These two answer `pick` and `draw`. A source may already have methods with those names, and
+  // couldn't then leave out a member that had one.
+  face_of_pick(edit self, weights: [Int]) -> Int fails Self.Failure {
+    require are_weights(weights)
+    claim if succeeds { 0 <= result < weights.size and weights[result] > 0 }
 
-    by_plain_rolls(edit self, weights)
+    by_plain_rolls(edit self, total_of(weights), point => face_at(weights, point))
   }
 
-  // The same for the faces of unfinished odds, which real dice refuse.
-  roll_unfinished(edit self, weights: Weights) -> Int fails Self.Failure | UnfinishedOdds {
-    claim if succeeds { weights.weight_of(result) > 0 }
+  face_of_draw<T: Key + Copy + Owned>(edit self, odds: Odds<T>) -> Int
+      fails Self.Failure | UnfinishedOdds {
+    claim if succeeds { odds.face_weight(result) > 0 }
 
-    fail UnfinishedOdds {}
+    if not odds.is_exact() { fail UnfinishedOdds {} }
+    by_plain_rolls(edit self, odds.whole, point => odds.face_at(point))
   }
 }
 
@@ -58,15 +60,15 @@ pub fn Dice.chance_of(edit self, wins: Int, tries: Int) -> Bool fails Self.Failu
     if result { wins > 0 } else { wins < tries }
   }
 
-  @pick([tries - wins, wins]) == 1
+  @face_of_pick([tries - wins, wins]) == 1
 }
 
 // Returns a position in `weights`, from 0, in proportion to its weight.
 pub fn Dice.pick(edit self, weights: [Int]) -> Int fails Self.Failure {
-  require weights.all(weight => weight >= 0), weights.any(weight => weight > 0)
+  require are_weights(weights)
   claim if succeeds { 0 <= result < weights.size and weights[result] > 0 }
 
-  @roll_weighted(Weights.of_list(weights))
+  @face_of_pick(weights)
 }
 
 // Returns an outcome with its probability in `odds`. Its face is its position in `odds.outcomes()`.
@@ -74,18 +76,21 @@ pub fn Dice.draw<T: Key + Copy + Owned>(edit self, odds: Odds<T>) -> T
     fails Self.Failure | UnfinishedOdds {
   claim if succeeds { odds.weight_of(result) > 0 }
 
-  face = if odds.is_exact() { @roll_weighted(odds.faces) } else { @roll_unfinished(odds.faces) }
-  odds.outcome_at(face)
+  odds.outcome_at(@face_of_draw(odds))
 }
 
-// Lays the weights end to end, and returns the face under a random point.
-internal fn by_plain_rolls<Source: Dice>(edit dice: Source, weights: Weights) -> Int
-    fails Source.Failure {
-  claim if succeeds { weights.weight_of(result) > 0 }
+pub fn are_weights(weights: [Int]) -> Bool {
+  weights.all(weight => weight >= 0) and weights.any(weight => weight > 0)
+}
 
-  total = weights.total()
+// Returns the face under a random point below `total`.
+internal fn by_plain_rolls<Source: Dice>(
+  edit dice: Source,
+  total: Nat,
+  face_under: fn(Nat) -> Int,
+) -> Int fails Source.Failure {
   if total.to_u64() is some(sides) and sides <= Int.max_value() {
-    return weights.face_at(Nat.from_u64(u64(dice.below(Int(sides)))))
+    return face_under(Nat.from_u64(u64(dice.below(Int(sides)))))
   }
 
   // No die is that large, so this rolls the bytes of an endless fraction of the total, until the
@@ -95,7 +100,30 @@ internal fn by_plain_rolls<Source: Dice>(edit dice: Source, weights: Weights) ->
   loop {
     low = low.shl(8).add(total.mul(Nat.from_u64(u64(dice.below(256)))))
     bits += 8
-    face = weights.face_at(low.shr(bits))
-    if face == weights.face_at(low.add(last).shr(bits)) { return face }
+    face = face_under(low.shr(bits))
+    if face == face_under(low.add(last).shr(bits)) { return face }
   }
+}
+
+internal fn total_of(weights: [Int]) -> Nat {
+  proved require are_weights(weights)
+  claim result.value() == weights.sum()
+
+  Integer.from_i128(weights.sum(weight => i128(weight))).magnitude
+}
+
+// Lays the weights end to end, and returns the face that covers this point.
+fn face_at(weights: [Int], point: Nat) -> Int {
+  claim 0 <= result < weights.size
+    and 0 <= point.value() - weights[..result].sum() < weights[result]
+
+  var left = point.to_integer().to_i128() else panic("the point is below the total")
+  for face, weight in weights {
+    invariant left >= 0 and left == point.value() - weights[..face].sum()
+
+    if left < weight { return face }
+    left -= weight
+  }
+
+  panic("the point is below the total")
 }

@@ -1,10 +1,9 @@
 // What's known about the probability of each outcome, of a function or of a target.
-part verdict
+part drawing, verdict
 
 import big { Nat }
 import ./decimals { decimal, is_short }
 import ./fraction { Fraction, divide_exactly }
-import ./weights { Weights }
 
 // An outcome's probability is at least `low` and at most `high`.
 pub data Bounds { low: Fraction, high: Fraction }
@@ -31,11 +30,10 @@ pub type Odds<T: Key + Copy + Owned> {
   weights: Map<T, Nat>,
   internal readonly remainder: Nat,
   internal readonly whole: Nat,
-  // What a draw rolls. It isn't a Frozen, since odds couldn't then be a constant.
-  internal readonly faces: Weights,
+  summary: Summary,
 }
   claim @whole.value() > 0
-  claim @faces.stand_for(@weights, @whole)
+  claim @summary.fits(@weights)
 
   // The outcomes' probabilities and the unexplored remainder add up to exactly one.
   claim total(@weights) + @remainder.value() == @whole.value()
@@ -47,8 +45,8 @@ internal fn Odds.of_weights(
 ) -> Odds<T> {
   proved require whole.value() > 0, total(weights) + remainder.value() == whole.value()
 
-  faces = Weights.of_outcomes(weights, whole)
-  Odds { weights, remainder, whole, faces }
+  summary = summarize(weights)
+  Odds { weights, remainder, whole, summary }
 }
 
 // Returns the outcomes that a search found, in the order it found them, or those that a target
@@ -57,13 +55,6 @@ pub fn Odds.outcomes(self) -> List<T> {
   claim result.sum(outcome => @weight_of(outcome)) + @remainder.value() == @whole.value()
 
   @weights.keys()
-}
-
-// Returns the outcome that a face of a draw stands for.
-internal fn Odds.outcome_at(self, face: Int) -> T {
-  claim result == @outcomes()[face] and @weight_of(result) == @faces.weight_of(face)
-
-  @weights.key_at(face)
 }
 
 // Returns the probability of the sequences of rolls that weren't followed to their end.

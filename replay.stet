@@ -1,7 +1,7 @@
 // Runs a function once, on rolls that the caller chooses.
 import ./dice { Dice }
+import ./distribution { Odds }
 import ./spare { Spare }
-import ./weights { Weights }
 
 // The rolls aren't a sequence that the function can make. The first `used` of them did fit.
 pub data WrongRolls { used: Size, reason: Misfit }
@@ -28,23 +28,25 @@ pub unique type ReplayDice {
 pub ReplayDice is Dice {
   fn below(edit self, sides: Int) -> Int fails WrongRolls {
     if @problem is some(caught) { return @spare.below(sides) else fail caught }
-    face = @rolls.get(@used) else fail @refuse(:too_few)
-    if not 0 <= face < sides { fail @refuse(:out_of_range) }
-    @used += 1
-    face
+    @next(face => 0 <= face < sides)
   }
 
-  fn roll_weighted(edit self, weights: Weights) -> Int fails WrongRolls {
-    if @problem is some(caught) { return @spare.roll(weights) else fail caught }
-    face = @rolls.get(@used) else fail @refuse(:too_few)
-    if not weights.allows(face) { fail @refuse(:out_of_range) }
-    @used += 1
-    face
+  fn face_of_pick(edit self, weights: [Int]) -> Int fails WrongRolls {
+    if @problem is some(caught) { return @spare.pick(weights) else fail caught }
+    @next(face => 0 <= face < weights.size and weights[face] > 0)
   }
 
-  fn roll_unfinished(edit self, weights: Weights) -> Int fails WrongRolls {
-    @roll_weighted(weights)
+  fn face_of_draw<T: Key + Copy + Owned>(edit self, odds: Odds<T>) -> Int fails WrongRolls {
+    if @problem is some(caught) { return @spare.draw(odds) else fail caught }
+    @next(face => odds.allows(face))
   }
+}
+
+fn ReplayDice.next(edit self, is_on_die: fn(Int) -> Bool) -> Int fails WrongRolls {
+  face = @rolls.get(@used) else fail @refuse(:too_few)
+  if not is_on_die(face) { fail @refuse(:out_of_range) }
+  @used += 1
+  face
 }
 
 // The problem is kept, since the function may catch it and return as if all were well.

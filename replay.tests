@@ -1,5 +1,4 @@
 import random
-import ./distribution { Odds }
 import ./search { Budget, explore }
 
 fn two_dice(edit dice: any Dice) -> (Int, Int) { (dice.between(1, 6), dice.below(4)) }

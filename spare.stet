@@ -1,8 +1,8 @@
 // Brings a run to an end after its dice have failed and the function has caught that. Whatever it
 // does from then on is ignored.
 import random
-import ./dice { by_plain_rolls }
-import ./weights { Weights }
+import ./dice { Dice, by_plain_rolls }
+import ./distribution { Odds }
 
 // A loop that retries every failure only ends if it gets rolls, and one that waits for a rare face
 // only ends if it gets a failure. So these dice take turns at each, and the turns keep doubling.
@@ -21,11 +21,18 @@ internal fn Spare.below(edit self, sides: Int) -> Int? {
   if @takes_a_roll() { @rng.below(sides) } else { none }
 }
 
-// The same for a weighted roll. Unfinished odds give one of the faces that they have, if any.
-internal fn Spare.roll(edit self, weights: Weights) -> Int? {
-  claim if result is some(face) { weights.weight_of(face) > 0 }
+internal fn Spare.pick(edit self, weights: [Int]) -> Int? {
+  claim if result is some(face) { 0 <= face < weights.size and weights[face] > 0 }
 
-  if @takes_a_roll() and weights.sides() > 0 { by_plain_rolls(edit @rng, weights) } else { none }
+  if @takes_a_roll() { @rng.pick(weights) } else { none }
+}
+
+// Unfinished odds give one of the faces that they have, if there are any.
+internal fn Spare.draw<T: Key + Copy + Owned>(edit self, odds: Odds<T>) -> Int? {
+  claim if result is some(face) { odds.face_weight(face) > 0 }
+
+  if not @takes_a_roll() or odds.sides() == 0 { return none }
+  by_plain_rolls(edit @rng, odds.explored(), point => odds.face_at(point))
 }
 
 fn Spare.takes_a_roll(edit self) -> Bool {

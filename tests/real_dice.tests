@@ -95,6 +95,13 @@ test "a draw on a plain source matches its odds, which may be a constant" {
   expect found.compare_to(loot) == :matches and found.outcomes() == [30, 10]
 }
 
+test "a draw from many outcomes is exact, wherever its weights of 0 lie" {
+  (size, gap) = (each(0, 30, 31, 32, 63, 200), each(0, 1, 32, 70))
+  weights = List.filled_by(size, at => (at, if at % 100 < gap { 0 } else { 3 - at % 4 }))
+  target = Odds.weighted(weights + [(-1, 1), (-2, 0)])
+  expect on_plain_source((edit source) => source.draw(target)).compare_to(target) == :matches
+}
+
 test "a draw on a plain source has its odds, however long the fractions are" (seed: Int) {
   var rng = random.new(seed)
   weights = List.filled_by(5, _ => Nat.from_bytes(rng.bytes(40 * rng.below(3)))) + [huge()]
@@ -128,4 +135,21 @@ test "real dice refuse unfinished odds before they roll" {
 
   expect rng.next() == twin.next()
   expect source.draw(found.odds) fails UnfinishedOdds {}
+}
+
+// This source had a `pick` and a `draw` before dice did.
+type Deck { top: Int }
+
+fn Deck.pick(self) -> Int { @top }
+fn Deck.draw(self) -> Int { @top }
+
+Deck is Dice {
+  fn below(edit self, sides: Int) -> Int fails nothing { sides - 1 }
+}
+
+fn pick_then_draw(edit dice: any Dice) -> (Int, Int) { (dice.pick([1, 1, 0]), dice.draw(loot)) }
+
+test "a source keeps its own methods, and gets the new rolls too" {
+  var deck = Deck { top: 7 }
+  expect (deck.pick(), deck.draw()) == (7, 7) and pick_then_draw(edit deck) == (1, 10)
 }

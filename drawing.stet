@@ -1,0 +1,85 @@
+// Lets a draw use odds without reading all of their weights each time.
+part of distribution
+
+// Worked out once, when odds are made. It holds no copy of the weights, which can be most of a
+// search's memory, and no Frozen, since odds couldn't then be a constant.
+type Summary {
+  // The weight of all the outcomes before each block of them.
+  starts: List<Nat>,
+}
+
+const block_size = 32
+
+fn summarize<T: Key>(weights: Map<T, Nat>) -> Summary {
+  claim result.fits(weights)
+
+  var starts = List<Nat>(), sum = Nat.zero()
+  for face in 0..weights.size {
+    invariant sum.value() == weight_before(weights, face)
+      and starts.size == face.ceil_div(block_size)
+    invariant every block, start in starts {
+      start.value() == weight_before(weights, block * block_size)
+    }
+
+    if face % block_size == 0 { starts.push(sum) }
+    sum = sum.add(weights.value_at(face))
+  }
+
+  Summary { starts }
+}
+
+// Returns the number of faces that a draw has, which is one for each outcome.
+internal fn Odds.sides(self) -> Size { @weights.size }
+
+// Returns the outcome that a face stands for.
+internal fn Odds.outcome_at(self, face: Int) -> T {
+  claim result == @outcomes()[face] and @weight_of(result) == @face_weight(face)
+
+  @weights.key_at(face)
+}
+
+// Returns true if a draw can land on this face.
+internal fn Odds.allows(self, face: Int) -> Bool {
+  claim result == (@face_weight(face) > 0)
+
+  0 <= face < @weights.size and not @weights.value_at(face).is_zero()
+}
+
+// Returns the weight of all the outcomes together.
+internal fn Odds.explored(self) -> Nat {
+  claim result.value() == total(@weights)
+
+  @whole.checked_sub(@remainder) else panic("the remainder is part of the whole")
+}
+
+// Lays the weights end to end, and returns the face that covers this point.
+internal fn Odds.face_at(self, point: Nat) -> Int {
+  claim 0 <= point.value() - @face_start(result) < @face_weight(result)
+
+  block = @summary.starts.partition_point(start => start.compare(point) <= 0) - 1
+  var end = @summary.starts[block]
+  for face in block * block_size..@weights.size {
+    invariant end.value() == weight_before(@weights, face) and end.value() <= point.value()
+
+    end = end.add(@weights.value_at(face))
+    if point.compare(end) < 0 { return face }
+  }
+
+  panic("the point is below the total")
+}
+
+// A face's weight, or 0 if there's no such face.
+pub spec fn Odds.face_weight(self, face: Int) -> Int {
+  if 0 <= face < @weights.size { @weights.value_at(face).value() } else { 0 }
+}
+
+// Where a face begins when the weights are laid end to end.
+internal spec fn Odds.face_start(self, face: Int) -> Int { weight_before(@weights, face) }
+
+spec fn weight_before<T: Key>(weights: Map<T, Nat>, face: Int) -> Int {
+  weights.values()[..face.clamp(0, weights.size)].sum(weight => weight.value())
+}
+
+spec fn Summary.fits<T: Key>(self, weights: Map<T, Nat>) -> Bool {
+  every block, start in @starts { start.value() == weight_before(weights, block * block_size) }
+}
