@@ -3,14 +3,23 @@
 // A sequence of rolls starts out open. It's then either settled with an outcome, or split into one
 // open sequence for each face of the next die. Sequences that are equally probable share a level,
 // so settling one only changes two counts, and big numbers are needed just once for each split.
+//
+// A weighted roll may have far more faces than the search will try, so its sequence isn't split. It
+// stays open, and the faces that are tried are carved out of it.
 import big { Integer, Nat }
 import ./distribution { Odds, total, weight_in }
-import ./fraction { divide_exactly }
+import ./fraction { Fraction, divide_exactly }
 
-// Each of a level's sequences has a probability of one in `one_in`. Its weight out of the ledger's
-// whole is only worked out at the end, since the whole can grow thousands of times.
-type Level<T: Key + Copy + Owned> { one_in: Nat, open: i128, settled: Map<T, Size> = Map() }
-  where open >= 0
+// Each of a level's sequences has a probability of `ways` in `out_of`. Its weight out of the
+// ledger's whole is only worked out at the end, since the whole can grow thousands of times.
+type Level<T: Key + Copy + Owned> {
+  ways: Nat,
+  out_of: Nat,
+  open: i128,
+  // How many of its sequences were carved out of those on other levels.
+  carved: Size = 0,
+  settled: Map<T, Size> = Map(),
+} where open >= 0
 
 internal type LevelId = Size
 
@@ -25,12 +34,12 @@ internal type Ledger<T: Key + Copy + Owned> { internal readonly whole: Nat, leve
   claim weight_of_all(@levels, @whole.value()) == @whole.value()
 
 internal fn Ledger.new() -> Ledger<T> {
-  claim result.is_one_in(first_level, 1)
+  claim result.has_probability(first_level, 1, 1)
   claim every outcome: T { result.weight_of(outcome) == 0 }
   claim result.open_weight() == result.whole.value()
 
   one = Nat.from_u64(1)
-  Ledger { whole: one, levels: [Level { one_in: one, open: 1 }] }
+  Ledger { whole: one, levels: [Level { ways: one, out_of: one, open: 1 }] }
 }
 
 // Records that one of a level's open sequences ends with this outcome.
@@ -62,44 +71,55 @@ internal fn Ledger.split(edit self, id: LevelId, sides: Int) -> LevelId {
     @weight_of(outcome) == (old self).weight_of(outcome) * @growth(old self)
   }
 
-  level = @level_below(id, sides)
+  level = @level_below(id, Fraction(1).part(sides))
   @move_open(id, level, sides)
   level
 }
 
-// Returns a level whose sequences are `sides` times less probable than those of `parent`.
-fn Ledger.level_below(edit self, parent: LevelId, sides: Int) -> LevelId {
-  require sides >= 1
-  claim parent < @levels.size and result < @levels.size
-  claim @weight_at(result) * sides == @weight_at(parent)
+// Opens `count` sequences that each have this part of the probability of one that's open on a
+// level, and returns their level. The rest of that sequence stays open.
+internal fn Ledger.carve(edit self, id: LevelId, part: Fraction, count: Size) -> LevelId {
+  claim part.is_ratio(@weight_at(result), @weight_at(id))
   claim @is_scaled(old self, @growth(old self))
   claim @open_weight() == (old self).open_weight() * @growth(old self)
   claim every outcome: T {
     @weight_of(outcome) == (old self).weight_of(outcome) * @growth(old self)
   }
 
-  factor = Nat.from_u64(u64(sides))
-  one_in = @levels[parent].one_in.mul(factor)
-  spec (before, count) = (self, @levels[parent].one_in.value())
+  level = @level_below(id, part)
+  @add_carved(level, count)
+  level
+}
+
+// Returns a level whose sequences have this part of the probability of those of `parent`.
+fn Ledger.level_below(edit self, parent: LevelId, part: Fraction) -> LevelId {
+  claim parent < @levels.size and result < @levels.size
+  claim part.is_ratio(@weight_at(result), @weight_at(parent))
+  claim @is_scaled(old self, @growth(old self))
+  claim @open_weight() == (old self).open_weight() * @growth(old self)
+  claim every outcome: T {
+    @weight_of(outcome) == (old self).weight_of(outcome) * @growth(old self)
+  }
+
+  ways = @levels[parent].ways.mul(part.numerator)
+  out_of = @levels[parent].out_of.mul(part.denominator)
+  spec before = self
 
   // A search goes in order of probability, so only the last level is worth trying to share.
   last = @levels.size - 1
-  if @levels[last].one_in == one_in {
-    proof weights_divide(@whole.value(), @weight_at(parent), count, @weight_at(last), sides)
+  if @levels[last].out_of == out_of and @levels[last].ways == ways {
     prove @growth(before) == 1
     return last
   }
 
-  if is_multiple(@whole, one_in) {
+  if is_multiple(@whole, out_of) {
     prove @growth(before) == 1
   } else {
-    @scale(factor)
-    prove @growth(before) == sides
-    proof quotient_is(@whole.value(), one_in.value(), before.weight_at(parent))
+    @scale(part.denominator)
+    prove @growth(before) == part.denominator.value()
   }
 
-  @add_level(one_in)
-  proof weights_divide(@whole.value(), @weight_at(parent), count, @weight_at(last + 1), sides)
+  @add_level(ways, out_of)
   last + 1
 }
 
@@ -117,14 +137,15 @@ fn Ledger.scale(edit self, factor: Nat) {
 }
 
 // Adds a level that has no sequences yet.
-fn Ledger.add_level(edit self, take one_in: Nat) {
-  proved require one_in.value() > 0 and @whole.value() % one_in.value() == 0
-  claim @levels.size == old @levels.size + 1 and @is_one_in(old @levels.size, one_in.value())
+fn Ledger.add_level(edit self, take ways: Nat, take out_of: Nat) {
+  proved require out_of.value() > 0 and @whole.value() % out_of.value() == 0
+  claim @levels.size == old @levels.size + 1
+    and @has_probability(old @levels.size, ways.value(), out_of.value())
   claim @whole == old @whole and @is_scaled(old self, 1)
   claim @open_weight() == (old self).open_weight()
   claim every outcome: T { @weight_of(outcome) == (old self).weight_of(outcome) }
 
-  @levels.push(Level { one_in, open: 0 })
+  @levels.push(Level { ways, out_of, open: 0 })
 }
 
 // Replaces one open sequence with `count` that weigh the same in all.
@@ -138,29 +159,44 @@ fn Ledger.move_open(edit self, from: LevelId, to: LevelId, count: Int) {
   @levels[to].open += count
 }
 
+fn Ledger.add_carved(edit self, id: LevelId, count: Size) {
+  claim @whole == old @whole and @is_scaled(old self, 1)
+  claim @open_weight() == (old self).open_weight()
+  claim every outcome: T { @weight_of(outcome) == (old self).weight_of(outcome) }
+
+  edit level = @levels[id]
+  level.open += count
+  level.carved += count
+}
+
 fn is_multiple(number: Nat, divisor: Nat) -> Bool {
   number.div_rem(divisor) is some(division) and division.remainder.is_zero()
 }
 
-// Adds up the settled sequences by outcome. Those that are still open are the unexplored remainder.
+// Adds up the settled sequences by outcome. Those that are still open, less what was carved out of
+// them, are the unexplored remainder.
 internal fn Ledger.odds(self) -> Odds<T> {
   claim result.whole == @whole and result.remainder.value() == @open_weight()
   claim every outcome: T { result.weight_of(outcome) == @weight_of(outcome) }
 
   spec whole = @whole.value()
-  var weights = Map<T, Nat>(), remainder = Nat.zero()
+  var weights = Map<T, Nat>(), open = Nat.zero(), carved = Nat.zero()
   for at, level in @levels {
-    invariant remainder.value() == open_weight_of_all(@levels[..at], whole)
-    invariant total(weights) + remainder.value() == weight_of_all(@levels[..at], whole)
+    invariant open.value() - carved.value() == open_weight_of_all(@levels[..at], whole)
+    invariant total(weights) + open.value() - carved.value() == weight_of_all(@levels[..at], whole)
     invariant every outcome: T {
       weight_in(weights, outcome) == credit_of_all(@levels[..at], outcome, whole)
     }
 
-    weight = divide_exactly(@whole, level.one_in)
+    weight = divide_exactly(@whole, level.out_of).mul(level.ways)
     add_settled(edit weights, level.settled, weight)
-    remainder = remainder.add(weight.mul(Integer.from_i128(level.open).magnitude))
+    open = open.add(weight.mul(Integer.from_i128(level.open).magnitude))
+    if level.carved > 0 {
+      carved = carved.add(weight.mul(Nat.from_u64(u64(level.carved))))
+    }
   }
 
+  remainder = open.checked_sub(carved) else panic("no more is carved out than was open")
   Odds.of_weights(weights, remainder, @whole)
 }
 
@@ -178,7 +214,7 @@ fn add_settled<T: Key + Copy + Owned>(edit weights: Map<T, Nat>, settled: Map<T,
 }
 
 // The weight of each of a level's sequences, out of `whole`.
-spec fn Level.weight(self, whole: Int) -> Int { quotient(whole, @one_in.value()) }
+spec fn Level.weight(self, whole: Int) -> Int { quotient(whole, @out_of.value()) * @ways.value() }
 
 spec fn quotient(whole: Int, parts: Int) -> Int {
   opaque
@@ -190,12 +226,14 @@ spec fn quotient(whole: Int, parts: Int) -> Int {
 
 // Whether each level's weight is a whole number.
 spec fn all_divide<T: Key + Copy + Owned>(levels: [Level<T>], whole: Int) -> Bool {
-  every level in levels { level.weight(whole) * level.one_in.value() == whole }
+  every level in levels {
+    quotient(whole, level.out_of.value()) * level.out_of.value() == whole
+  }
 }
 
 // The weight of all of a level's sequences together.
 spec fn level_weight<T: Key + Copy + Owned>(level: Level<T>, whole: Int) -> Int {
-  level.weight(whole) * (level.open + level.settled.values().sum())
+  level.weight(whole) * (level.open - level.carved + level.settled.values().sum())
 }
 
 spec fn weight_of_all<T: Key + Copy + Owned>(levels: [Level<T>], whole: Int) -> Int {
@@ -215,9 +253,9 @@ internal spec fn Ledger.weight_at(self, id: Int) -> Int {
   if 0 <= id < @levels.size { @levels[id].weight(@whole.value()) } else { 0 }
 }
 
-// Whether each of a level's sequences has a probability of one in `count`.
-internal spec fn Ledger.is_one_in(self, id: Int, count: Int) -> Bool {
-  @weight_at(id) * count == @whole.value()
+// Whether each of a level's sequences has a probability of `ways` in `out_of`.
+internal spec fn Ledger.has_probability(self, id: Int, ways: Int, out_of: Int) -> Bool {
+  0 <= id < @levels.size and @weight_at(id) * out_of == @whole.value() * ways
 }
 
 // How many times larger the whole is than it was.
@@ -242,7 +280,7 @@ spec fn credit_of_all<T: Key + Copy + Owned>(levels: [Level<T>], outcome: T, who
 }
 
 spec fn open_weight_of_all<T: Key + Copy + Owned>(levels: [Level<T>], whole: Int) -> Int {
-  levels.sum(level => level.weight(whole) * level.open)
+  levels.sum(level => level.weight(whole) * (level.open - level.carved))
 }
 
 // When the whole grows, every weight grows with it.
@@ -269,8 +307,8 @@ proof fn weights_scale<T: Key + Copy + Owned>(levels: [Level<T>], whole: Int, fa
   sum_scaled(
     levels,
     factor,
-    level => level.weight(whole) * level.open,
-    level => level.weight(grown) * level.open,
+    level => level.weight(whole) * (level.open - level.carved),
+    level => level.weight(grown) * (level.open - level.carved),
   )
   prove every outcome: T {
     credit_of_all(levels, outcome, grown) == credit_of_all(levels, outcome, whole) * factor

@@ -1,15 +1,13 @@
-import ./fraction { Fraction }
-
 type Outcome = red | green | blue
 type Sides = Int where 1 <= it <= 12
 
 // A step's first number picks one of the open sequences.
-type Step = settle(u8, Outcome) | split(u8, Sides)
+type Step = settle(u8, Outcome) | split(u8, Sides) | carve(u8, Sides, Sides)
 
 data Open { level: LevelId, probability: Fraction }
 
 test "a ledger agrees with a list of fractions" (steps: List<Step>) {
-  var ledger = Ledger<Outcome>.new(), settled = Map<Outcome, Fraction>()
+  var ledger = Ledger<Outcome>.new(), settled = Map<Outcome, Fraction>(), untried = Fraction(0)
   var open: List<Open> = [Open { level: first_level, probability: Fraction(1) }]
   for step in steps {
     if open.is_empty() { break }
@@ -27,10 +25,22 @@ test "a ledger agrees with a list of fractions" (steps: List<Step>) {
           probability: sequence.probability.mul(Fraction(1, sides)),
         })
       }
+      // Of a roll's faces, `count` have the weight `weight`, and one of weight 5 is never tried.
+      :carve(pick, weight, count) => {
+        sequence = open.remove(Int(pick) % open.size)
+        whole = weight * count + 5
+        level = ledger.carve(sequence.level, Fraction(weight, whole), count)
+        open.grow_by(count, Open {
+          level,
+          probability: sequence.probability.mul(Fraction(weight, whole)),
+        })
+
+        untried = untried.add(sequence.probability.mul(Fraction(5, whole)))
+      }
     }
   }
 
-  var unexplored = Fraction(0)
+  var unexplored = untried
   for sequence in open { unexplored = unexplored.add(sequence.probability) }
   odds = ledger.odds()
   expect odds.unexplored() == unexplored

@@ -90,7 +90,7 @@ type Search<T: Key + Copy + Owned> {
   }
   claim @ledger.open_weight() == @ledger.whole.value() - share_of_all(@runs, @ledger.whole.value())
   claim every id, fork in @tree.forks {
-    @ledger.is_one_in(fork.level, combinations(@tree.paths[id]))
+    @ledger.has_probability(fork.level, 1, combinations(@tree.paths[id]))
   }
   claim are_distinct(@runs) and are_named(@runs, @settled, @tree)
   claim are_examples(@examples, @tree, @runs)
@@ -139,7 +139,7 @@ fn Search.try_all<T: Key + Copy + Owned, E>(
   edit self,
   function: fn(edit Probe) -> T fails RunStopped | E,
 ) fails Unrepeatable | E {
-  proved require @ledger.is_one_in(first_level, 1)
+  proved require @ledger.has_probability(first_level, 1, 1)
 
   if not @spend() { return }
   @try_sequence(:empty, [], first_level, Fraction(1), function)
@@ -154,7 +154,7 @@ fn Search.try_all<T: Key + Copy + Owned, E>(
       for face in 0..sides {
         invariant fork < @tree.forks.size and @tree.forks[fork].sides == sides
         invariant script == @tree.paths[fork]
-        invariant @ledger.is_one_in(level, combinations(@tree.paths[fork]) * sides)
+        invariant @ledger.has_probability(level, 1, combinations(@tree.paths[fork]) * sides)
 
         if not @spend() { return }
         script.push(Roll { sides, face })
@@ -243,7 +243,7 @@ fn Search.add_fork(edit self, sequence: Sequence, level: LevelId, sides: Int) ->
 // Opens a sequence for each of a fork's faces, and returns their level.
 fn Search.split(edit self, id: ForkId) -> LevelId {
   claim id < @tree.forks.size
-    and @ledger.is_one_in(result, combinations(@tree.paths[id]) * @tree.forks[id].sides)
+    and @ledger.has_probability(result, 1, combinations(@tree.paths[id]) * @tree.forks[id].sides)
 
   spec before = @ledger
   fork = @tree.fork(id)
@@ -254,5 +254,5 @@ fn Search.split(edit self, id: ForkId) -> LevelId {
 
 // Whether a level has the probability of this sequence.
 spec fn Search.has_level(self, sequence: Sequence, level: LevelId) -> Bool {
-  @ledger.is_one_in(level, combinations(@tree.path(sequence)))
+  @ledger.has_probability(level, 1, combinations(@tree.path(sequence)))
 }
