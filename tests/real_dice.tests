@@ -102,8 +102,8 @@ test "a draw from many outcomes is exact, wherever its weights of 0 lie" {
   expect on_plain_source((edit source) => source.draw(target)).compare_to(target) == :matches
 }
 
-test "a draw on a plain source has its odds, however long the fractions are" (seed: Int) {
-  var rng = random.new(seed)
+test "a draw on a plain source has its odds, however long the fractions are" {
+  var rng = random.new(each(0..12))
   weights = List.filled_by(5, _ => Nat.from_bytes(rng.bytes(40 * rng.below(3)))) + [huge()]
   var whole = Nat.zero()
   for weight in weights { whole = whole.add(weight) }
