@@ -11,7 +11,7 @@ internal spec fn combinations(rolls: [Roll]) -> Int {
   claim result >= 1
 
   last = rolls.last() else return 1
-  combinations(rolls[..rolls.size - 1]) * last.sides
+  combinations(rolls[..rolls.size - 1]) * last.die.sides()
 }
 
 // Whether each outcome has exactly the probability of the runs that ended with it, the remainder is

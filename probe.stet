@@ -1,22 +1,28 @@
 // Runs a function on a sequence of rolls to see what it does next, and notices if it doesn't ask
 // for those rolls as it did before.
 import ./dice { Dice }
+import ./die { Catalog, Die }
 import ./spare { Spare }
 
-internal data Roll { sides: Int, face: Int } where 0 <= face < sides
+internal data Roll { die: Die, face: Int } where 0 <= face < die.sides()
+
+internal fn roll_on(die: Die, turn: Int) -> Roll { Roll { die, face: die.face_on(turn) } }
 
 // What a function did after some rolls. `rolled` has the number of sides on its next die.
 pub type Behavior = rolled(Int) | returned | failed
 
 // A function did two different things after the same rolls, so it depends on something besides its
-// dice, and has no odds of its own. If it returned both times, the two outcomes differed. They
-// aren't kept here, since a caller couldn't then pass on this failure for two types of outcome.
+// dice, and has no odds of its own. If it rolled as many sides both times, their weights differed.
+// If it returned both times, the two outcomes differed. They aren't kept here, since a caller
+// couldn't then pass on this failure for two types of outcome.
 pub data Unrepeatable { rolls: List<Int>, first: Behavior, second: Behavior }
 
 pub Unrepeatable is Shown {
   fn text(self) -> Text {
     change = if @first is :returned and @second is :returned {
       "returned different outcomes on two runs"
+    } else if @first is :rolled(_) and @first == @second {
+      "{describe(@first)} on two runs, but the weights differed"
     } else {
       "{describe(@first)} on one run, and {describe(@second)} on another"
     }
@@ -33,12 +39,12 @@ fn describe(behavior: Behavior) -> Text {
   }
 }
 
-// How a run ended, if it didn't fail: by asking for a die with this many sides, or with an outcome.
-internal type Ending<T: Owned> = wants(Int) | outcome(T)
+// How a run ended, if it didn't fail: by asking for another die, or with an outcome.
+internal type Ending<T: Owned> = wants(Die) | outcome(T)
 
 fn Ending.behavior(self) -> Behavior {
   match self {
-    :wants(sides) => :rolled(sides)
+    :wants(die) => :rolled(die.sides())
     :outcome(_) => :returned
   }
 }
@@ -51,46 +57,66 @@ pub type RunStopped { sides: Int }
 // their rolls.
 pub unique type Probe {
   script: [Roll],
+  catalog: read Catalog,
   used: Size = 0,
-  unscripted_sides: Int? = none,
+  unscripted: Die? = none,
   spare: Spare,
 }
 
+// Once the function has caught RunStopped, what it does is ignored, and it gets the spare's rolls.
 pub Probe is Dice {
   fn below(edit self, sides: Int) -> Int fails RunStopped {
-    // A run gets the script's faces in order, until it asks for a die that isn't the script's next.
-    spec next = if old @unscripted_sides is none { (old @script).get(old @used) } else { none }
-    claim @script == old @script
-    claim if next is some(roll) and roll.sides == sides {
-      succeeds and result == roll.face and @used == old @used + 1 and @unscripted_sides is none
-    } else {
-      @used == old @used and @unscripted_sides == (old @unscripted_sides else sides)
-    }
+    claim @follows(old self, :plain(sides), if succeeds { result } else { none })
 
-    // The function caught RunStopped, so what it does now is ignored.
-    if @unscripted_sides is not none { return @spare.below(sides) else fail RunStopped { sides } }
-    if @script.get(@used) is some(roll) and roll.sides == sides {
-      @used += 1
-      return roll.face
-    }
+    if @unscripted is not none { return @spare.below(sides) else fail RunStopped { sides } }
+    @next(:plain(sides))
+  }
 
-    @unscripted_sides = sides
-    fail RunStopped { sides }
+  fn face_of_pick(edit self, weights: [Int]) -> Int fails RunStopped {
+    sides = weights.size
+    if @unscripted is not none { return @spare.pick(weights) else fail RunStopped { sides } }
+    @next(@catalog.die_of_pick(weights))
   }
 }
 
-fn Probe.new(script: [Roll]) -> Probe { Probe { script, spare: Spare.new() } }
+// A run gets the script's faces in order, until it asks for a die that isn't like the script's
+// next.
+inline fn Probe.next(edit self, take die: Die) -> Int fails RunStopped {
+  if @script.get(@used) is some(roll) and roll.die.is_like(die) {
+    @used += 1
+    return roll.face
+  }
+
+  sides = die.sides()
+  @unscripted = die
+  fail RunStopped { sides }
+}
+
+spec fn Probe.follows(self, before: Probe, die: Die, face: Int?) -> Bool {
+  next = if before.unscripted is none { before.script.get(before.used) } else { none }
+  @script == before.script
+    and if next is some(roll) and roll.die.is_like(die) {
+      face == roll.face and @used == before.used + 1 and @unscripted is none
+    } else {
+      @used == before.used and @unscripted == (before.unscripted else die)
+    }
+}
+
+fn Probe.new(script: [Roll], catalog: Catalog) -> Probe {
+  Probe { script, catalog, spare: Spare.new() }
+}
 
 // Returns what the function does after the whole script, each of whose dice it has asked for
 // before. If it fails there twice, this passes on the first failure.
 internal fn discover<T: Owned, E>(
   script: [Roll],
+  catalog: Catalog,
   function: fn(edit Probe) -> T fails RunStopped | E,
 ) -> Ending<T> fails Unrepeatable | E {
-  var probe = Probe.new(script)
+  var probe = Probe.new(script, catalog)
   ending = probe.run(function) catch failure {
     probe.check_script(:failed)
-    if repeat(script, function) is some(again) {
+    if repeat(script, catalog, function) is some(again) {
       fail Unrepeatable { rolls: faces(script), first: :failed, second: again.behavior() }
     }
 
@@ -104,23 +130,24 @@ internal fn discover<T: Owned, E>(
 // Checks that the function still returns `outcome` after the script.
 internal fn confirm<T: Equal + Owned, E>(
   script: [Roll],
+  catalog: Catalog,
   outcome: T,
   function: fn(edit Probe) -> T fails RunStopped | E,
 ) fails Unrepeatable {
   claim if succeeds {
     any Probe.run<T>(probe) returned ending {
       probe.used >= probe.script.size
-        and probe.unscripted_sides is none
+        and probe.unscripted is none
         and ending is :outcome(again)
         and again == outcome
     }
   } except [function]
 
   claim before Probe.run<T>(probe) {
-    probe.script == script and probe.used == 0 and probe.unscripted_sides is none
+    probe.script == script and probe.used == 0 and probe.unscripted is none
   } except [function]
 
-  ending = repeat(script, function)
+  ending = repeat(script, catalog, function)
   if ending is some(:outcome(again)) and again == outcome { return }
   fail Unrepeatable {
     rolls: faces(script),
@@ -133,9 +160,10 @@ internal fn confirm<T: Equal + Owned, E>(
 // there.
 fn repeat<T: Owned, E>(
   script: [Roll],
+  catalog: Catalog,
   function: fn(edit Probe) -> T fails RunStopped | E,
 ) -> Ending<T>? fails Unrepeatable {
-  var probe = Probe.new(script)
+  var probe = Probe.new(script, catalog)
   ending: Ending<T>? = probe.run(function) catch _ { none }
   probe.check_script(ending?.behavior() else :failed)
   ending
@@ -146,20 +174,24 @@ fn Probe.run<T: Owned, E>(
   function: fn(edit Probe) -> T fails RunStopped | E,
 ) -> Ending<T> fails E {
   outcome = function(edit self) catch failure {
-    if @unscripted_sides is some(sides) { return :wants(sides) }
+    if @unscripted is some(die) { return :wants(die) }
     match failure {
       RunStopped(_) => panic("a function that's being explored rolled the dice of another search")
       else => fail failure
     }
   }
 
-  if @unscripted_sides is some(sides) { :wants(sides) } else { :outcome(outcome) }
+  if @unscripted is some(die) { :wants(die) } else { :outcome(outcome) }
 }
 
 // Fails if the run left the script before its end.
 fn Probe.check_script(self, second: Behavior) fails Unrepeatable {
   if @script.get(@used) is some(skipped) {
-    fail Unrepeatable { rolls: faces(@script[..@used]), first: :rolled(skipped.sides), second }
+    fail Unrepeatable {
+      rolls: faces(@script[..@used]),
+      first: :rolled(skipped.die.sides()),
+      second,
+    }
   }
 }
 

@@ -1,7 +1,8 @@
 type Broken {}
 
 // A 4 on a six-sided die, and then a 1 on a coin.
-const script: List<Roll> = [Roll { sides: 6, face: 4 }, Roll { sides: 2, face: 1 }]
+const script: List<Roll> = [Roll { die: :plain(6), face: 4 }, Roll { die: :plain(2), face: 1 }]
+const catalog = Catalog.new()
 
 // Rolls these dice, and then fails or returns their total.
 fn roll_all(edit dice: any Dice, sides: [Int], is_broken: Bool = false) -> Int {
@@ -12,13 +13,14 @@ fn roll_all(edit dice: any Dice, sides: [Int], is_broken: Bool = false) -> Int {
 }
 
 test "a probe finds what follows its script" {
-  expect discover(script, (edit dice) => roll_all(edit dice, [6, 2])) == :outcome(5)
-  expect discover(script, (edit dice) => roll_all(edit dice, [6, 2, 9, 3])) == :wants(9)
-  expect discover(script, (edit dice) => roll_all(edit dice, [6, 2], true)) fails Broken {}
+  expect discover(script, catalog, (edit dice) => roll_all(edit dice, [6, 2])) == :outcome(5)
+  expect discover(script, catalog, (edit dice) => roll_all(edit dice, [6, 2, 9, 3]))
+    == :wants(:plain(9))
+  expect discover(script, catalog, (edit dice) => roll_all(edit dice, [6, 2], true)) fails Broken {}
 }
 
 fn change(sides: [Int], is_broken: Bool) -> Text {
-  confirm(script, 5, (edit dice) => roll_all(edit dice, sides, is_broken)) catch problem {
+  confirm(script, catalog, 5, (edit dice) => roll_all(edit dice, sides, is_broken)) catch problem {
     return "{problem}".trim_prefix("unrepeatable: after the rolls ")
   }
 
@@ -35,11 +37,9 @@ test change {
 }
 
 test "a different outcome is unrepeatable" {
-  expect confirm(script, 3, (edit dice) => roll_all(edit dice, [6, 2])) fails Unrepeatable {
-    rolls: [4, 1],
-    first: :returned,
-    second: :returned,
-  }
+  expect confirm(script, catalog, 3, (edit dice) => roll_all(edit dice, [
+    6, 2,
+  ])) fails Unrepeatable { rolls: [4, 1], first: :returned, second: :returned }
 
   expect "{Unrepeatable { rolls: [4, 1], first: :returned, second: :returned }}"
     == "unrepeatable: after the rolls [4, 1], the function returned different outcomes on two runs"
@@ -52,11 +52,11 @@ test "leaving the script is unrepeatable, even on the way to something new" {
     ([6], true, :failed),
   )
 
-  expect discover(script, (edit dice) => roll_all(edit dice, sides, is_broken)) fails Unrepeatable {
-    rolls: [4],
-    first: :rolled(2),
-    second: seen,
-  } and seen == second
+  expect discover(
+    script,
+    catalog,
+    (edit dice) => roll_all(edit dice, sides, is_broken),
+  ) fails Unrepeatable { rolls: [4], first: :rolled(2), second: seen } and seen == second
 }
 
 fn stubborn(edit dice: any Dice) -> Int {
@@ -66,9 +66,10 @@ fn stubborn(edit dice: any Dice) -> Int {
 }
 
 test "a function can't hide that its run was stopped" {
-  expect discover(script, (edit dice) => roll_all(edit dice, [6, 2, 9]) catch _ { -1 }) == :wants(9)
-  expect discover(script, (edit dice) => stubborn(edit dice)) == :wants(9)
-  expect discover(script, (edit dice) => {
+  expect discover(script, catalog, (edit dice) => roll_all(edit dice, [6, 2, 9]) catch _ { -1 })
+    == :wants(:plain(9))
+  expect discover(script, catalog, (edit dice) => stubborn(edit dice)) == :wants(:plain(9))
+  expect discover(script, catalog, (edit dice) => {
     roll_all(edit dice, [6, 2, 9]) catch _ { fail Broken {} }
-  }) == :wants(9)
+  }) == :wants(:plain(9))
 }

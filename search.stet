@@ -4,11 +4,12 @@ import ./account {
   shares_scale,
 }
 import ./decimals { decimal }
+import ./die { Catalog, Die }
 import ./distribution { Odds }
 import ./fraction { Fraction }
 import ./frontier { Frontier }
 import ./ledger { Ledger, LevelId, first_level }
-import ./probe { Probe, Roll, RunStopped, Unrepeatable, confirm, discover, faces }
+import ./probe { Probe, Roll, RunStopped, Unrepeatable, confirm, discover, faces, roll_on }
 import ./tree { Fork, ForkId, Sequence, Tree, paths_differ }
 
 // How far a search may go. What lies beyond either limit becomes the unexplored remainder.
@@ -72,11 +73,15 @@ pub Exploration<T: Key + Copy + Owned + Shown> is Shown {
   }
 }
 
+// A fork whose faces from this turn on are yet to be tried.
+data Pending { fork: ForkId, turn: Int }
+
 type Search<T: Key + Copy + Owned> {
   budget: Budget,
   effort: Effort = Effort {},
   tree: Tree = Tree.new(),
-  frontier: Frontier<ForkId> = Frontier.new(),
+  frontier: Frontier<Pending> = Frontier.new(),
+  catalog: Catalog = Catalog.new(),
   ledger: Ledger<T>,
   examples: Map<T, Sequence> = Map(),
   // The runs that have been settled, and the name of each one's sequence.
@@ -123,7 +128,7 @@ internal fn explore<T: Key + Copy + Owned, E>(
 
   // A function whose hidden state changes slowly can pass the check that follows each run.
   for outcome, sequence in search.examples {
-    confirm(search.tree.rolls(sequence), outcome, function)
+    confirm(search.tree.rolls(sequence), search.catalog, outcome, function)
   }
 
   Exploration {
@@ -147,22 +152,44 @@ fn Search.try_all<T: Key + Copy + Owned, E>(
   // A longer sequence is never more probable than its beginning, so the group in hand can be
   // finished before any fork that it reaches.
   while @frontier.pop() is some(group) {
-    for fork in group.items {
-      Fork { reached_by, sides, .. } = @tree.fork(fork)
-      level = @split(fork)
-      var script = @tree.rolls(reached_by)
-      for face in 0..sides {
-        invariant fork < @tree.forks.size and @tree.forks[fork].sides == sides
-        invariant script == @tree.paths[fork]
-        invariant @ledger.has_probability(level, 1, combinations(@tree.paths[fork]) * sides)
-
-        if not @spend() { return }
-        script.push(Roll { sides, face })
-        @try_sequence(:after(fork, face), script, level, group.probability, function)
-        _ = script.pop()
-      }
+    // A fork's lighter faces join the frontier late, but ties go to the fork that was reached
+    // first.
+    var tied = take group.items
+    tied.sort_by_int(pending => pending.fork)
+    for pending in tied {
+      if not @try_faces(pending, group.probability, function) { return }
     }
   }
+}
+
+// Tries the most probable of a fork's remaining faces, and leaves the rest to the frontier. Returns
+// false if the budget runs out.
+fn Search.try_faces<T: Key + Copy + Owned, E>(
+  edit self,
+  pending: Pending,
+  probability: Fraction,
+  function: fn(edit Probe) -> T fails RunStopped | E,
+) -> Bool fails Unrepeatable | E {
+  Pending { fork, turn: first } = pending
+  Fork { reached_by, die, .. } = @tree.fork(fork)
+  end = die.end_of_tie(first)
+  level = @open(fork, first, end)
+  if end < die.turns() {
+    @frontier.add(probability.mul(die.ratio(end, first)), Pending { fork, turn: end })
+  }
+
+  var script = @tree.rolls(reached_by)
+  for turn in first..end {
+    invariant fork < @tree.forks.size and @tree.forks[fork].die == die
+    invariant script == @tree.paths[fork]
+
+    if not @spend() { return false }
+    script.push(roll_on(die, turn))
+    @try_sequence(:after(fork, turn), script, level, probability, function)
+    _ = script.pop()
+  }
+
+  true
 }
 
 // Takes one sequence from the budget, or returns false if there are none left.
@@ -193,21 +220,26 @@ fn Search.try_sequence<T: Key + Copy + Owned, E>(
   // A run is only counted once the function has been seen to repeat it.
   claim before Search<T>.settle(_, settled, _, given) {
     settled == sequence
-      and last confirm<T>(rolls, outcome) returned _
+      and last confirm<T>(rolls, _, outcome) returned _
       and rolls == script
       and outcome == given
   } except [function]
 
-  match discover(script, function) {
+  match discover(script, @catalog, function) {
     :outcome(outcome) => {
       // No other run would go this far, so a changing outcome is only seen by running it again.
-      confirm(script, outcome, function)
+      confirm(script, @catalog, outcome, function)
       @settle(sequence, level, outcome)
     }
-    :wants(_) if script.size >= @budget.max_rolls => @effort.hit_max_rolls = true
-    :wants(sides) => {
-      fork = @add_fork(sequence, level, sides)
-      @frontier.add(probability.part(sides), fork)
+    :wants(die) => {
+      @catalog.keep(die)
+      if script.size >= @budget.max_rolls {
+        @effort.hit_max_rolls = true
+        return
+      }
+
+      fork = @add_fork(sequence, level, die)
+      @frontier.add(die.best_part_of(probability), Pending { fork, turn: 0 })
     }
   }
 }
@@ -233,21 +265,25 @@ fn Search.settle(edit self, sequence: Sequence, level: LevelId, outcome: T) {
 }
 
 // Records that a sequence is followed by another roll.
-fn Search.add_fork(edit self, sequence: Sequence, level: LevelId, sides: Int) -> ForkId {
+fn Search.add_fork(edit self, sequence: Sequence, level: LevelId, die: Die) -> ForkId {
   proved require @has_level(sequence, level)
   claim @tree.extends(old @tree)
 
-  @tree.add(sequence, level, sides)
+  @tree.add(sequence, level, die)
 }
 
-// Opens a sequence for each of a fork's faces, and returns their level.
-fn Search.split(edit self, id: ForkId) -> LevelId {
-  claim id < @tree.forks.size
-    and @ledger.has_probability(result, 1, combinations(@tree.paths[id]) * @tree.forks[id].sides)
+// Opens a sequence for each of these turns of a fork, which are equally probable, and returns their
+// level.
+fn Search.open(edit self, id: ForkId, first: Int, end: Int) -> LevelId {
+  claim id < @tree.forks.size and every turn in first..end { @has_level(:after(id, turn), result) }
 
   spec before = @ledger
   fork = @tree.fork(id)
-  level = @ledger.split(fork.level, fork.sides)
+  level = match fork.die {
+    :plain(sides) => @ledger.split(fork.level, sides)
+    :weighted(_) => @ledger.carve(fork.level, fork.die.probability_on(first), end - first)
+  }
+
   proof shares_scale(@runs, before.whole.value(), @ledger.growth(before))
   level
 }

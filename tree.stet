@@ -1,17 +1,18 @@
 // The sequences of rolls that a search has reached. They share their beginnings, so each takes the
 // same room however long it is.
+import ./die { Die }
 import ./ledger { LevelId }
-import ./probe { Roll }
+import ./probe { Roll, roll_on }
 
 internal type ForkId = Size
 
-// A sequence of rolls, named by the last of them.
+// A sequence of rolls, named by the fork and the turn of the last of them.
 internal type Sequence = empty | after(ForkId, Int)
 
 // A point at which the function rolls a die. `level` is that of the sequence which reached it, and
-// no face from `unused_from` up has yet ended or forked.
-internal data Fork { reached_by: Sequence, level: LevelId, sides: Int, unused_from: Int = 0 }
-  where 0 <= unused_from <= sides
+// no turn from `unused_from` up has yet ended or forked.
+internal data Fork { reached_by: Sequence, level: LevelId, die: Die, unused_from: Int = 0 }
+  where 0 <= unused_from <= die.turns()
 
 // `paths` has the rolls that reach each fork.
 internal type Tree {
@@ -35,7 +36,7 @@ internal fn Tree.new() -> Tree {
 }
 
 // Marks a sequence as one that has ended or forked. That mustn't happen twice, or its probability
-// would be counted twice, so a fork's faces are used in order.
+// would be counted twice, so a fork's turns are used in order.
 internal fn Tree.use(edit self, sequence: Sequence) {
   claim not (old self).is_used(sequence) and @is_used(sequence)
   claim @extends(old self) and @forks.size == old @forks.size
@@ -45,20 +46,20 @@ internal fn Tree.use(edit self, sequence: Sequence) {
       if @is_root_used { panic("the empty sequence is only used once") }
       @is_root_used = true
     }
-    :after(id, face) => {
-      if face < @forks[id].unused_from { panic("each face is only used once") }
-      @forks[id].unused_from = face + 1
+    :after(id, turn) => {
+      if turn < @forks[id].unused_from { panic("each face is only used once") }
+      @forks[id].unused_from = turn + 1
     }
   }
 }
 
-internal fn Tree.add(edit self, reached_by: Sequence, level: LevelId, sides: Int) -> ForkId {
+internal fn Tree.add(edit self, reached_by: Sequence, level: LevelId, take die: Die) -> ForkId {
   claim @extends(old self) and result == old @forks.size and @forks.size == result + 1
   claim @paths[result] == (old self).path(reached_by) and @forks[result].level == level
 
   @use(reached_by)
   spec path = @path(reached_by)
-  @forks.push(Fork { reached_by, level, sides })
+  @forks.push(Fork { reached_by, level, die })
   @paths = proof_only(@paths + [path])
   @forks.size - 1
 }
@@ -69,10 +70,10 @@ internal fn Tree.rolls(self, sequence: Sequence) -> List<Roll> {
   claim result == @path(sequence)
 
   var rolls = List<Roll>(), rest = sequence
-  while rest is :after(id, face) {
+  while rest is :after(id, turn) {
     invariant @path(rest) + rolls.reversed() == @path(sequence)
 
-    rolls.push(Roll { sides: @forks[id].sides, face })
+    rolls.push(roll_on(@forks[id].die, turn))
     rest = @forks[id].reached_by
   }
 
@@ -83,15 +84,15 @@ internal fn Tree.rolls(self, sequence: Sequence) -> List<Roll> {
 internal spec fn Tree.is_used(self, sequence: Sequence) -> Bool {
   match sequence {
     :empty => @is_root_used
-    :after(id, face) => id < @forks.size and 0 <= face < @forks[id].unused_from
+    :after(id, turn) => id < @forks.size and 0 <= turn < @forks[id].unused_from
   }
 }
 
 // The rolls of a sequence, or an empty list if the tree has no such sequence.
 internal spec fn Tree.path(self, sequence: Sequence) -> [Roll] {
-  :after(id, face) = sequence else return []
-  if id >= min(@forks.size, @paths.size) or not 0 <= face < @forks[id].sides { return [] }
-  @paths[id] + [Roll { sides: @forks[id].sides, face }]
+  :after(id, turn) = sequence else return []
+  if id >= min(@forks.size, @paths.size) or not 0 <= turn < @forks[id].die.turns() { return [] }
+  @paths[id] + [roll_on(@forks[id].die, turn)]
 }
 
 // Whether all that an earlier tree had is still here, and unchanged.
@@ -99,7 +100,7 @@ internal spec fn Tree.extends(self, earlier: Tree) -> Bool {
   earlier.forks.size <= @forks.size
     and (every id, fork in earlier.forks {
       @paths[id] == earlier.paths[id]
-        and @forks[id].sides == fork.sides
+        and @forks[id].die == fork.die
         and @forks[id].level == fork.level
         and @forks[id].unused_from >= fork.unused_from
     })

@@ -29,7 +29,7 @@ pub spec fn divides(plan: Plan, whole: Int) -> Bool {
 pub spec fn leads_to(plan: Plan, rolls: [Roll], outcome: Int) -> Bool {
   first = rolls.first() else return plan is :give(given) and given == outcome
   plan is :roll(branches)
-    and branches.size == first.sides
+    and branches.size == first.die.sides()
     and leads_to(branches[first.face], rolls[1..], outcome)
 }
 
@@ -67,5 +67,5 @@ pub proof fn truth_is_within_bounds(
 pub proof fn chance_of_an_example() {
   spec plan = Plan.roll([:give(7), :roll([:give(7), :give(8), :unknown])])
   claim divides(plan, 6) and chance(plan, 7, 6) == 4 and chance(plan, 8, 6) == 1
-  claim leads_to(plan, [Roll { sides: 2, face: 1 }, Roll { sides: 3, face: 1 }], 8)
+  claim leads_to(plan, [Roll { die: :plain(2), face: 1 }, Roll { die: :plain(3), face: 1 }], 8)
 }

@@ -36,7 +36,7 @@ proof fn returns_at_most_all(plan: Plan, outcome: Int, whole: Int) {
 
 proof fn first_roll(rolls: [Roll]) {
   require rolls.size > 0
-  claim combinations(rolls) == rolls[0].sides * combinations(rolls[1..])
+  claim combinations(rolls) == rolls[0].die.sides() * combinations(rolls[1..])
 
   if rolls.size > 1 { first_roll(rolls[..rolls.size - 1]) }
 }

@@ -1,0 +1,104 @@
+// What a search knows about a roll: the probability of each face, and the order to try them in.
+import big { Nat }
+import ./dice { are_weights, total_of }
+import ./fraction { Fraction }
+
+internal type Sides = Int where it >= 1
+
+// A face's turn is its place in the order that the search tries them.
+internal type Die = plain(Sides) | weighted(Frozen<Weighted>)
+
+// `order` has the faces whose weight isn't 0, with the heaviest first, and then the lowest.
+internal type Weighted { weights: List<Int>, whole: Nat, order: List<Size> }
+
+internal fn Die.of_pick(weights: [Int]) -> Die {
+  var order: List<Size> = List.filled_by(weights.size, face => face)
+  order.retain(face => weights[face] > 0)
+  order.sort_with((first, second) => weights[first] > weights[second])
+  :weighted(Frozen.of(Weighted { weights, whole: total_of(weights), order }))
+}
+
+// Returns the number of faces, including those of weight 0.
+internal fn Die.sides(self) -> Int {
+  match self {
+    :plain(sides) => sides
+    :weighted(weighted) => weighted.weights.size
+  }
+}
+
+// Returns the number of faces that can come up.
+internal fn Die.turns(self) -> Int {
+  match self {
+    :plain(sides) => sides
+    :weighted(weighted) => weighted.order.size
+  }
+}
+
+internal fn Die.face_on(self, turn: Int) -> Int {
+  if self is :weighted(weighted) { weighted.order[turn] } else { turn }
+}
+
+// Returns the first turn after this one whose face is less probable, or else the number of turns.
+internal fn Die.end_of_tie(self, turn: Int) -> Int {
+  :weighted(weighted) = self else return @turns()
+  weight = weighted.weight(weighted.order[turn])
+  var end = turn + 1
+  while end < weighted.order.size and weighted.weight(weighted.order[end]) == weight { end += 1 }
+  end
+}
+
+// Returns the probability of the face on this turn.
+internal fn Die.probability_on(self, turn: Int) -> Fraction {
+  Fraction.of(@weight(@face_on(turn)), @whole())
+}
+
+// Returns how probable the face on one turn is, as a part of the face on another.
+internal fn Die.ratio(self, turn: Int, other: Int) -> Fraction {
+  Fraction.of(@weight(@face_on(turn)), @weight(@face_on(other)))
+}
+
+// Returns the part of a sequence's probability that goes to the first turn.
+internal fn Die.best_part_of(self, probability: Fraction) -> Fraction {
+  if self is :plain(sides) { probability.part(sides) } else { probability.mul(@probability_on(0)) }
+}
+
+// Returns true if the dice have as many faces, and each face has the same probability.
+internal fn Die.is_like(self, other: Die) -> Bool {
+  // Two copies of one Frozen are seen to be equal at once, however many faces they have.
+  self == other or (@sides() == other.sides() and @has_proportions_of(other))
+}
+
+fn Die.has_proportions_of(self, other: Die) -> Bool {
+  (mine, theirs) = (@whole(), other.whole())
+  for face in 0..@sides() {
+    if @weight(face).mul(theirs) != other.weight(face).mul(mine) { return false }
+  }
+
+  true
+}
+
+fn Die.weight(self, face: Int) -> Nat {
+  if self is :weighted(weighted) { weighted.weight(face) } else { Nat.from_u64(1) }
+}
+
+fn Die.whole(self) -> Nat {
+  match self {
+    :plain(sides) => Nat.from_u64(u64(sides))
+    :weighted(weighted) => weighted.whole
+  }
+}
+
+fn Weighted.weight(self, face: Int) -> Nat { Nat.from_u64(u64(@weights[face])) }
+
+// The weighted dice that a search has met, so that each is sorted and stored just once.
+internal type Catalog { picks: Map<List<Int>, Die> = Map() }
+
+internal fn Catalog.new() -> Catalog { Catalog {} }
+
+internal fn Catalog.die_of_pick(self, weights: [Int]) -> Die {
+  @picks.get(weights) else Die.of_pick(weights)
+}
+
+internal fn Catalog.keep(edit self, die: Die) {
+  if die is :weighted(weighted) { _ = @picks.get_or_insert(weighted.weights, die) }
+}
