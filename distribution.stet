@@ -2,6 +2,7 @@
 part drawing, verdict
 
 import big { Nat }
+import sha256 { Sha256 }
 import ./decimals { decimal, is_short }
 import ./fraction { Fraction, divide_exactly }
 
@@ -45,7 +46,7 @@ internal fn Odds.of_weights(
 ) -> Odds<T> {
   proved require whole.value() > 0, total(weights) + remainder.value() == whole.value()
 
-  summary = summarize(weights)
+  summary = summarize(weights, whole)
   Odds { weights, remainder, whole, summary }
 }
 

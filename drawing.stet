@@ -6,11 +6,15 @@ part of distribution
 type Summary {
   // The weight of all the outcomes before each block of them.
   starts: List<Nat>,
+  digest: Digest,
 }
+
+// The SHA-256 of the whole and the weights, by which a search knows odds that it has drawn from.
+internal type Digest = [u8; 32]
 
 const block_size = 32
 
-fn summarize<T: Key>(weights: Map<T, Nat>) -> Summary {
+fn summarize<T: Key>(weights: Map<T, Nat>, whole: Nat) -> Summary {
   claim result.fits(weights)
 
   var starts = List<Nat>(), sum = Nat.zero()
@@ -25,7 +29,38 @@ fn summarize<T: Key>(weights: Map<T, Nat>) -> Summary {
     sum = sum.add(weights.value_at(face))
   }
 
-  Summary { starts }
+  Summary { starts, digest: digest_of(weights, whole) }
+}
+
+fn digest_of<T: Key>(weights: Map<T, Nat>, whole: Nat) -> Digest {
+  var hash = Sha256.new(), bytes = List<u8>()
+  put_number(edit bytes, whole)
+  for _, weight in weights {
+    put_number(edit bytes, weight)
+
+    // Hashing is much quicker in long pieces.
+    if bytes.size >= 4_096 {
+      hash.add(bytes)
+      bytes.clear()
+    }
+  }
+
+  hash.digest_with(bytes)
+}
+
+fn put_number(edit bytes: List<u8>, number: Nat) {
+  bytes.put_le64(u64(number.limbs.size))
+  for limb in number.limbs { bytes.put_le64(limb) }
+}
+
+internal fn Odds.digest(self) -> Digest { @summary.digest }
+
+// Returns a copy of each face's weight.
+internal fn Odds.face_weights(self) -> List<Nat> {
+  claim result.size == @sides()
+  claim every face, weight in result { weight.value() == @face_weight(face) }
+
+  @weights.values()
 }
 
 // Returns the number of faces that a draw has, which is one for each outcome.

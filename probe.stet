@@ -2,6 +2,7 @@
 // for those rolls as it did before.
 import ./dice { Dice }
 import ./die { Catalog, Die }
+import ./distribution { Odds }
 import ./spare { Spare }
 
 internal data Roll { die: Die, face: Int } where 0 <= face < die.sides()
@@ -76,6 +77,14 @@ pub Probe is Dice {
     sides = weights.size
     if @unscripted is not none { return @spare.pick(weights) else fail RunStopped { sides } }
     @next(@catalog.die_of_pick(weights))
+  }
+
+  fn face_of_draw<T: Key + Copy + Owned>(edit self, odds: Odds<T>) -> Int fails RunStopped {
+    sides = odds.sides()
+    if @unscripted is not none { return @spare.draw(odds) else fail RunStopped { sides } }
+    face = @next(@catalog.die_of_draw(odds))
+    if not odds.allows(face) { panic("odds with the same digest have the same weights") }
+    face
   }
 }
 

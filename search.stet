@@ -25,6 +25,16 @@ pub data Effort {
   sequences: Size = 0,
   hit_max_sequences: Bool = false,
   hit_max_rolls: Bool = false,
+  hit_unfinished_draw: Bool = false,
+}
+
+fn Effort.limits(self) -> Text {
+  var names = List<Str>()
+  if @hit_max_sequences { names.push("max_sequences") }
+  if @hit_max_rolls { names.push("max_rolls") }
+  if @hit_unfinished_draw { names.push("an unfinished draw") }
+  last = names.pop() else panic("only a limit leaves anything unexplored")
+  if names.is_empty() { last } else { "{names.join(", ")} and {last}" }
 }
 
 // What a search found.
@@ -62,14 +72,7 @@ pub Exploration<T: Key + Copy + Owned + Shown> is Shown {
 
     tried = "after {@effort.sequences.with_noun("sequence", "sequences")}"
     if @odds.is_exact() { return "{report}exact {tried}" }
-    limits = match (@effort.hit_max_sequences, @effort.hit_max_rolls) {
-      (true, true) => "max_sequences and max_rolls"
-      (true, false) => "max_sequences"
-      (false, true) => "max_rolls"
-      (false, false) => panic("only a limit leaves anything unexplored")
-    }
-
-    "{report}at most {decimal(@odds.unexplored(), 3, :up)} is unexplored {tried} (limited by {limits})"
+    "{report}at most {decimal(@odds.unexplored(), 3, :up)} is unexplored {tried} (limited by {@effort.limits()})"
   }
 }
 
@@ -238,6 +241,10 @@ fn Search.try_sequence<T: Key + Copy + Owned, E>(
         return
       }
 
+      if die.is_unfinished() { @effort.hit_unfinished_draw = true }
+
+      // Odds that have no outcome yet leave all of the sequence unexplored.
+      if die.turns() == 0 { return }
       fork = @add_fork(sequence, level, die)
       @frontier.add(die.best_part_of(probability), Pending { fork, turn: 0 })
     }
