@@ -101,11 +101,6 @@ internal fn Die.ratio(self, turn: Int, other: Int) -> Fraction {
   Fraction.of(@weight(@face_on(turn)), @weight(@face_on(other)))
 }
 
-// Returns the part of a sequence's probability that goes to the first turn.
-internal fn Die.best_part_of(self, probability: Fraction) -> Fraction {
-  if self is :plain(sides) { probability.part(sides) } else { probability.mul(@probability_on(0)) }
-}
-
 // Returns true if the dice have as many faces, and each face has the same probability.
 internal fn Die.is_like(self, other: Die) -> Bool {
   // Two copies of one Frozen are seen to be equal at once, however many faces they have.

@@ -69,21 +69,6 @@ pub fn Fraction.mul(self, other: Fraction) -> Fraction {
   }
 }
 
-// Returns one of this many equal parts of the fraction.
-internal fn Fraction.part(self, parts: Int) -> Fraction {
-  require parts >= 1
-
-  // That's every probability in a search of plain dice, and there's nothing to reduce.
-  if @numerator.to_u64() == 1 {
-    return Fraction {
-      numerator: @numerator,
-      denominator: @denominator.mul(Nat.from_u64(u64(parts))),
-    }
-  }
-
-  @mul(Fraction(1, parts))
-}
-
 // Returns the nearest float, which is infinite if the fraction is too large for any other.
 pub fn Fraction.to_float(self) -> F64 {
   @numerator.to_integer().divide_to_float(@denominator.to_integer()) else F64.infinity()

@@ -13,7 +13,6 @@ test "arithmetic agrees with Ints" (a: u16, b: Positive, c: u16, d: Positive) {
   (left, right, bottom) = (Int(a) * d, Int(c) * b, Int(b) * d)
   expect first.add(second) == Fraction(left + right, bottom)
   expect first.mul(second) == Fraction(Int(a) * c, bottom)
-  expect first.part(d) == Fraction(a, bottom)
   expect first.is_less_than(second) == (left < right)
   expect first.is_zero() == (a == 0)
   expect first.to_float() == F64(a) / F64(b)

@@ -58,9 +58,9 @@ internal fn Ledger.settle(edit self, id: LevelId, outcome: T) {
   level.settled.get_or_insert(outcome, 0) += 1
 }
 
-// Replaces one of a level's open sequences with one for each side of a die, and returns their
+// Replaces `count` of a level's open sequences with one for each side of a die, and returns their
 // level.
-internal fn Ledger.split(edit self, id: LevelId, sides: Int) -> LevelId {
+internal fn Ledger.split(edit self, id: LevelId, sides: Int, count: Size = 1) -> LevelId {
   require sides >= 1
 
   // The new sequences share the old one's probability equally, and no other probability changes.
@@ -71,8 +71,8 @@ internal fn Ledger.split(edit self, id: LevelId, sides: Int) -> LevelId {
     @weight_of(outcome) == (old self).weight_of(outcome) * @growth(old self)
   }
 
-  level = @level_below(id, Fraction(1).part(sides))
-  @move_open(id, level, sides)
+  level = @level_below(id, Fraction(1, sides))
+  @move_open(id, level, sides, count)
   level
 }
 
@@ -148,15 +148,15 @@ fn Ledger.add_level(edit self, take ways: Nat, take out_of: Nat) {
   @levels.push(Level { ways, out_of, open: 0 })
 }
 
-// Replaces one open sequence with `count` that weigh the same in all.
-fn Ledger.move_open(edit self, from: LevelId, to: LevelId, count: Int) {
-  proved require count >= 1 and @weight_at(to) * count == @weight_at(from)
+// Replaces each of `count` open sequences with `sides` that weigh the same in all.
+fn Ledger.move_open(edit self, from: LevelId, to: LevelId, sides: Int, count: Size) {
+  proved require sides >= 1 and @weight_at(to) * sides == @weight_at(from)
   claim @whole == old @whole and @is_scaled(old self, 1)
   claim @open_weight() == (old self).open_weight()
   claim every outcome: T { @weight_of(outcome) == (old self).weight_of(outcome) }
 
-  @levels[from].open -= 1
-  @levels[to].open += count
+  @levels[from].open -= count
+  @levels[to].open += i128(sides) * count
 }
 
 fn Ledger.add_carved(edit self, id: LevelId, count: Size) {

@@ -76,14 +76,15 @@ pub Exploration<T: Key + Copy + Owned + Shown> is Shown {
   }
 }
 
-// A fork whose faces from this turn on are yet to be tried.
-data Pending { fork: ForkId, turn: Int }
+// Neighboring forks that are alike, whose faces from `turn` on are yet to be tried. They share
+// their arithmetic, which may be on numbers with thousands of digits.
+data Batch { from: ForkId, to: ForkId, turn: Int }
 
 type Search<T: Key + Copy + Owned> {
   budget: Budget,
   effort: Effort = Effort {},
   tree: Tree = Tree.new(),
-  frontier: Frontier<Pending> = Frontier.new(),
+  frontier: Frontier<Batch> = Frontier.new(),
   catalog: Catalog = Catalog.new(),
   ledger: Ledger<T>,
   examples: Map<T, Sequence> = Map(),
@@ -150,46 +151,60 @@ fn Search.try_all<T: Key + Copy + Owned, E>(
   proved require @ledger.has_probability(first_level, 1, 1)
 
   if not @spend() { return }
-  @try_sequence(:empty, [], first_level, Fraction(1), function)
+  @try_sequence(:empty, [], first_level, function)
+  @schedule(0, Fraction(1))
 
   // A longer sequence is never more probable than its beginning, so the group in hand can be
   // finished before any fork that it reaches.
   while @frontier.pop() is some(group) {
-    // A fork's lighter faces join the frontier late, but ties go to the fork that was reached
-    // first.
-    var tied = take group.items
-    tied.sort_by_int(pending => pending.fork)
-    for pending in tied {
-      if not @try_faces(pending, group.probability, function) { return }
+    reached = @tree.forks.size
+
+    // A fork's lighter faces join the frontier late, but ties go to the fork that came first.
+    for batch in group.items.sorted_by(batch => batch.from) {
+      if not @try_batch(batch, group.probability, function) { return }
     }
+
+    @schedule(reached, group.probability)
   }
 }
 
-// Tries the most probable of a fork's remaining faces, and leaves the rest to the frontier. Returns
-// false if the budget runs out.
-fn Search.try_faces<T: Key + Copy + Owned, E>(
+// Adds the forks from `first` on to the frontier. Each was reached with this probability.
+fn Search.schedule(edit self, first: ForkId, probability: Fraction) {
+  var from = first
+  while from < @tree.forks.size {
+    fork = @tree.forks[from]
+    var to = from + 1
+    while to < @tree.forks.size and @tree.forks[to].is_like(fork) { to += 1 }
+    @frontier.add(probability.mul(fork.die.probability_on(0)), Batch { from, to, turn: 0 })
+    from = to
+  }
+}
+
+// Tries the most probable of a batch's remaining faces, and leaves the rest to the frontier.
+// Returns false if the budget runs out.
+fn Search.try_batch<T: Key + Copy + Owned, E>(
   edit self,
-  pending: Pending,
+  batch: Batch,
   probability: Fraction,
   function: fn(edit Probe) -> T fails RunStopped | E,
 ) -> Bool fails Unrepeatable | E {
-  Pending { fork, turn: first } = pending
-  Fork { reached_by, die, .. } = @tree.fork(fork)
-  end = die.end_of_tie(first)
-  level = @open(fork, first, end)
-  if end < die.turns() {
-    @frontier.add(probability.mul(die.ratio(end, first)), Pending { fork, turn: end })
+  model = @tree.fork(batch.from)
+  (first, end) = (batch.turn, model.die.end_of_tie(batch.turn))
+  if end < model.die.turns() {
+    @frontier.add(probability.mul(model.die.ratio(end, first)), Batch { ..batch, turn: end })
   }
 
-  var script = @tree.rolls(reached_by)
-  for turn in first..end {
-    invariant fork < @tree.forks.size and @tree.forks[fork].die == die
-    invariant script == @tree.paths[fork]
-
-    if not @spend() { return false }
-    script.push(roll_on(die, turn))
-    @try_sequence(:after(fork, turn), script, level, probability, function)
-    _ = script.pop()
+  level = @open(model, first, end, batch.to - batch.from)
+  for id in batch.from..batch.to {
+    if not @tree.forks[id].is_like(model) { panic("a batch's forks are alike") }
+    var script = @tree.rolls(@tree.forks[id].reached_by)
+    script.push(roll_on(model.die, first))
+    last = script.size - 1
+    for turn in first..end {
+      if not @spend() { return false }
+      script[last].face = model.die.face_on(turn)
+      @try_sequence(:after(id, turn), script, level, function)
+    }
   }
 
   true
@@ -212,7 +227,6 @@ fn Search.try_sequence<T: Key + Copy + Owned, E>(
   sequence: Sequence,
   script: [Roll],
   level: LevelId,
-  probability: Fraction,
   function: fn(edit Probe) -> T fails RunStopped | E,
 ) fails Unrepeatable | E {
   proved require script == @tree.path(sequence) and @has_level(sequence, level)
@@ -244,9 +258,7 @@ fn Search.try_sequence<T: Key + Copy + Owned, E>(
       if die.is_unfinished() { @effort.hit_unfinished_draw = true }
 
       // Odds that have no outcome yet leave all of the sequence unexplored.
-      if die.turns() == 0 { return }
-      fork = @add_fork(sequence, level, die)
-      @frontier.add(die.best_part_of(probability), Pending { fork, turn: 0 })
+      if die.turns() > 0 { @add_fork(sequence, level, die) }
     }
   }
 }
@@ -272,23 +284,20 @@ fn Search.settle(edit self, sequence: Sequence, level: LevelId, outcome: T) {
 }
 
 // Records that a sequence is followed by another roll.
-fn Search.add_fork(edit self, sequence: Sequence, level: LevelId, die: Die) -> ForkId {
+fn Search.add_fork(edit self, sequence: Sequence, level: LevelId, take die: Die) {
   proved require @has_level(sequence, level)
   claim @tree.extends(old @tree)
 
-  @tree.add(sequence, level, die)
+  _ = @tree.add(sequence, level, die)
 }
 
-// Opens a sequence for each of these turns of a fork, which are equally probable, and returns their
-// level.
-fn Search.open(edit self, id: ForkId, first: Int, end: Int) -> LevelId {
-  claim id < @tree.forks.size and every turn in first..end { @has_level(:after(id, turn), result) }
-
+// Opens a sequence for each of these turns, which are equally probable, on each of `count` forks
+// that are like this one. Returns their level.
+fn Search.open(edit self, fork: Fork, first: Int, end: Int, count: Size) -> LevelId {
   spec before = @ledger
-  fork = @tree.fork(id)
   level = match fork.die {
-    :plain(sides) => @ledger.split(fork.level, sides)
-    :weighted(_) => @ledger.carve(fork.level, fork.die.probability_on(first), end - first)
+    :plain(sides) => @ledger.split(fork.level, sides, count)
+    :weighted(_) => @ledger.carve(fork.level, fork.die.probability_on(first), (end - first) * count)
   }
 
   proof shares_scale(@runs, before.whole.value(), @ledger.growth(before))

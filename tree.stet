@@ -14,6 +14,9 @@ internal type Sequence = empty | after(ForkId, Int)
 internal data Fork { reached_by: Sequence, level: LevelId, die: Die, unused_from: Int = 0 }
   where 0 <= unused_from <= die.turns()
 
+// Returns true if the forks' faces lead to sequences with the same probabilities.
+internal fn Fork.is_like(self, other: Fork) -> Bool { @level == other.level and @die == other.die }
+
 // `paths` has the rolls that reach each fork.
 internal type Tree {
   internal readonly forks: List<Fork> = [],
