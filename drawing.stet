@@ -6,7 +6,8 @@ part of distribution
 type Summary {
   // The weight of all the outcomes before each block of them.
   starts: List<Nat>,
-  digest: Digest,
+  // Odds that are like a plain die need none.
+  digest: Digest?,
 }
 
 // The SHA-256 of the whole and the weights, by which a search knows odds that it has drawn from.
@@ -29,7 +30,15 @@ fn summarize<T: Key>(weights: Map<T, Nat>, whole: Nat) -> Summary {
     sum = sum.add(weights.value_at(face))
   }
 
-  Summary { starts, digest: digest_of(weights, whole) }
+  Summary { starts, digest: if is_even(weights, whole) { none } else { digest_of(weights, whole) } }
+}
+
+// Returns true if each outcome has an equal part of the whole.
+fn is_even<T: Key>(weights: Map<T, Nat>, whole: Nat) -> Bool {
+  if weights.is_empty() { return false }
+  first = weights.value_at(0)
+  first.mul(Nat.from_u64(u64(weights.size))) == whole
+    and weights.all((_, weight) => weight == first)
 }
 
 fn digest_of<T: Key>(weights: Map<T, Nat>, whole: Nat) -> Digest {
@@ -53,7 +62,7 @@ fn put_number(edit bytes: List<u8>, number: Nat) {
   for limb in number.limbs { bytes.put_le64(limb) }
 }
 
-internal fn Odds.digest(self) -> Digest { @summary.digest }
+internal fn Odds.digest(self) -> Digest? { @summary.digest }
 
 // Returns a copy of each face's weight.
 internal fn Odds.face_weights(self) -> List<Nat> {

@@ -209,7 +209,11 @@ fn add_settled<T: Key + Copy + Owned>(edit weights: Map<T, Nat>, settled: Map<T,
 
   for outcome, count in settled {
     edit weight = weights.get_or_insert(outcome, Nat.zero())
-    weight = weight.add(each.mul(Nat.from_u64(u64(count))))
+    weight = if count == 1 {
+      weight.add(each)
+    } else {
+      weight.add(each.mul(Nat.from_u64(u64(count))))
+    }
   }
 }
 

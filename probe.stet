@@ -1,5 +1,5 @@
 // Runs a function on a sequence of rolls to see what it does next, and notices if it doesn't ask
-// for those rolls as it did before.
+// for those rolls as it did before. A run can take just nanoseconds, so its steps are inlined.
 import ./dice { Dice }
 import ./die { Catalog, Die }
 import ./distribution { Odds }
@@ -67,10 +67,18 @@ pub unique type Probe {
 // Once the function has caught RunStopped, what it does is ignored, and it gets the spare's rolls.
 pub Probe is Dice {
   fn below(edit self, sides: Int) -> Int fails RunStopped {
-    claim @follows(old self, :plain(sides), if succeeds { result } else { none })
+    claim @follows(old self, Die.plain(sides), if succeeds { result } else { none })
 
     if @unscripted is not none { return @spare.below(sides) else fail RunStopped { sides } }
-    @next(:plain(sides))
+
+    // This does what `next` does, without making a die. Most of a search's time is spent here.
+    if @script.get(@used) is some(roll) and roll.die.plain_sides == sides {
+      @used += 1
+      return roll.face
+    }
+
+    @unscripted = Die.plain(sides)
+    fail RunStopped { sides }
   }
 
   fn face_of_pick(edit self, weights: [Int]) -> Int fails RunStopped {
@@ -90,7 +98,7 @@ pub Probe is Dice {
 
 // A run gets the script's faces in order, until it asks for a die that isn't like the script's
 // next.
-inline fn Probe.next(edit self, take die: Die) -> Int fails RunStopped {
+fn Probe.next(edit self, take die: Die) -> Int fails RunStopped {
   if @script.get(@used) is some(roll) and roll.die.is_like(die) {
     @used += 1
     return roll.face
@@ -117,7 +125,7 @@ fn Probe.new(script: [Roll], catalog: Catalog) -> Probe {
 
 // Returns what the function does after the whole script, each of whose dice it has asked for
 // before. If it fails there twice, this passes on the first failure.
-internal fn discover<T: Owned, E>(
+internal inline fn discover<T: Owned, E>(
   script: [Roll],
   catalog: Catalog,
   function: fn(edit Probe) -> T fails RunStopped | E,
@@ -167,7 +175,7 @@ internal fn confirm<T: Equal + Owned, E>(
 
 // Runs the function again on a script that it has followed to the end. Returns none if it fails
 // there.
-fn repeat<T: Owned, E>(
+inline fn repeat<T: Owned, E>(
   script: [Roll],
   catalog: Catalog,
   function: fn(edit Probe) -> T fails RunStopped | E,
@@ -178,7 +186,7 @@ fn repeat<T: Owned, E>(
   ending
 }
 
-fn Probe.run<T: Owned, E>(
+inline fn Probe.run<T: Owned, E>(
   edit self,
   function: fn(edit Probe) -> T fails RunStopped | E,
 ) -> Ending<T> fails E {

@@ -1,7 +1,11 @@
 type Broken {}
 
 // A 4 on a six-sided die, and then a 1 on a coin.
-const script: List<Roll> = [Roll { die: :plain(6), face: 4 }, Roll { die: :plain(2), face: 1 }]
+const script: List<Roll> = [
+  Roll { die: Die.plain(6), face: 4 },
+  Roll { die: Die.plain(2), face: 1 },
+]
+
 const catalog = Catalog.new()
 
 // Rolls these dice, and then fails or returns their total.
@@ -15,7 +19,7 @@ fn roll_all(edit dice: any Dice, sides: [Int], is_broken: Bool = false) -> Int {
 test "a probe finds what follows its script" {
   expect discover(script, catalog, (edit dice) => roll_all(edit dice, [6, 2])) == :outcome(5)
   expect discover(script, catalog, (edit dice) => roll_all(edit dice, [6, 2, 9, 3]))
-    == :wants(:plain(9))
+    == :wants(Die.plain(9))
   expect discover(script, catalog, (edit dice) => roll_all(edit dice, [6, 2], true)) fails Broken {}
 }
 
@@ -67,9 +71,9 @@ fn stubborn(edit dice: any Dice) -> Int {
 
 test "a function can't hide that its run was stopped" {
   expect discover(script, catalog, (edit dice) => roll_all(edit dice, [6, 2, 9]) catch _ { -1 })
-    == :wants(:plain(9))
-  expect discover(script, catalog, (edit dice) => stubborn(edit dice)) == :wants(:plain(9))
+    == :wants(Die.plain(9))
+  expect discover(script, catalog, (edit dice) => stubborn(edit dice)) == :wants(Die.plain(9))
   expect discover(script, catalog, (edit dice) => {
     roll_all(edit dice, [6, 2, 9]) catch _ { fail Broken {} }
-  }) == :wants(:plain(9))
+  }) == :wants(Die.plain(9))
 }

@@ -7,6 +7,7 @@ import ./account {
   shares_scale,
 }
 import ./dice { Dice }
+import ./die { Die }
 import ./distribution { Bounds, Odds, are_apart, covers_leads, is_furthest_apart, lead }
 import ./fraction { Fraction, ratios_compare }
 import ./odds { Budget, Exploration }

@@ -222,7 +222,7 @@ fn Search.spend(edit self) -> Bool {
 }
 
 // Runs the function on `script`, which holds the rolls of `sequence`.
-fn Search.try_sequence<T: Key + Copy + Owned, E>(
+inline fn Search.try_sequence<T: Key + Copy + Owned, E>(
   edit self,
   sequence: Sequence,
   script: [Roll],
@@ -295,9 +295,10 @@ fn Search.add_fork(edit self, sequence: Sequence, level: LevelId, take die: Die)
 // that are like this one. Returns their level.
 fn Search.open(edit self, fork: Fork, first: Int, end: Int, count: Size) -> LevelId {
   spec before = @ledger
-  level = match fork.die {
-    :plain(sides) => @ledger.split(fork.level, sides, count)
-    :weighted(_) => @ledger.carve(fork.level, fork.die.probability_on(first), (end - first) * count)
+  level = if fork.die.is_plain() {
+    @ledger.split(fork.level, fork.die.sides(), count)
+  } else {
+    @ledger.carve(fork.level, fork.die.probability_on(first), (end - first) * count)
   }
 
   proof shares_scale(@runs, before.whole.value(), @ledger.growth(before))

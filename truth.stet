@@ -67,5 +67,9 @@ pub proof fn truth_is_within_bounds(
 pub proof fn chance_of_an_example() {
   spec plan = Plan.roll([:give(7), :roll([:give(7), :give(8), :unknown])])
   claim divides(plan, 6) and chance(plan, 7, 6) == 4 and chance(plan, 8, 6) == 1
-  claim leads_to(plan, [Roll { die: :plain(2), face: 1 }, Roll { die: :plain(3), face: 1 }], 8)
+  claim leads_to(
+    plan,
+    [Roll { die: Die.plain(2), face: 1 }, Roll { die: Die.plain(3), face: 1 }],
+    8,
+  )
 }
