@@ -64,6 +64,7 @@ pub fn Dice.chance_of(edit self, wins: Int, tries: Int) -> Bool fails Self.Failu
 }
 
 // Returns a position in `weights`, from 0, in proportion to its weight.
+// allow(slow-guard): A pick goes through all of its weights anyway.
 pub fn Dice.pick(edit self, weights: [Int]) -> Int fails Self.Failure {
   require are_weights(weights)
   claim if succeeds { 0 <= result < weights.size and weights[result] > 0 }

@@ -27,3 +27,19 @@ test "a frontier agrees with a list that's searched" (steps: List<Step>) {
     }
   }
 }
+
+type Nudge = Int where -2 <= it <= 2
+type Bits = Size where 2 <= it <= 70
+
+test "fractions come out in order, however close they are" (near: List<(Ways, Nudge, Bits)>) {
+  // Each is a few parts in 2^bits from a half, a third or a quarter.
+  fractions = near.first_items(30).map(((ways, nudge, bits)) => {
+    one = Nat.from_u64(1).shl(bits)
+    Fraction.of(one.to_integer().add_int(nudge).magnitude, one.mul(Nat.from_u64(u64(ways + 1))))
+  })
+
+  var frontier = Frontier<Int>.new(), expected = Set.of(fractions).keys()
+  for fraction in fractions { frontier.add(fraction, 0) }
+  expected.sort_with((first, second) => second.is_less_than(first))
+  for fraction in expected { expect frontier.pop()?.probability == fraction }
+}

@@ -1,7 +1,7 @@
 // Brings a run to an end after its dice have failed and the function has caught that. Whatever it
 // does from then on is ignored.
 import random
-import ./dice { Dice, by_plain_rolls }
+import ./dice { Dice, are_weights, by_plain_rolls }
 import ./distribution { Odds }
 
 // A loop that retries every failure only ends if it gets rolls, and one that waits for a rare face
@@ -22,6 +22,7 @@ internal fn Spare.below(edit self, sides: Int) -> Int? {
 }
 
 internal fn Spare.pick(edit self, weights: [Int]) -> Int? {
+  proved require are_weights(weights)
   claim if result is some(face) { 0 <= face < weights.size and weights[face] > 0 }
 
   if @takes_a_roll() { @rng.pick(weights) } else { none }
