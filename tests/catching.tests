@@ -122,3 +122,14 @@ test "a loop that retries every failure gets to its end, however long an attempt
     reason: :too_few,
   }
 }
+
+test "a loop that retries every failure of a weighted roll gets to its end" {
+  half = odds.explore((edit dice) => dice.below(8), Budget { max_sequences: 5 }).odds
+  found = odds.explore((edit dice) => {
+    loop {
+      return (dice.chance_of(1, 3), dice.pick([0, 2, 1]), dice.draw(half)) catch _ { continue }
+    }
+  })
+
+  expect found.effort.sequences == 1 + 2 + 4 + 16 and found.odds.unexplored() == Fraction(1, 2)
+}

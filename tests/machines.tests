@@ -71,8 +71,7 @@ fn any_width(edit rng: random.Rng) -> Int {
   1 + rng.below(most)
 }
 
-// Works out a color's probability without following any sequence, by taking the states out one at a
-// time. `flow[from][to]` is the chance of going from one to the other through those that are out.
+// Works out a color's probability without following any sequence.
 pub fn true_chance(machine: Machine, color: Color) -> Fraction {
   (start, goal) = (machine.size, machine.size + 1)
   var flow = List.filled(goal + 1, List.filled(goal + 1, Fraction(0)))
@@ -86,7 +85,15 @@ pub fn true_chance(machine: Machine, color: Color) -> Fraction {
     }
   }
 
-  for out in 0..machine.size {
+  chance_of_goal(flow)
+}
+
+// Takes the states out one at a time, until just the start and the goal are left, which are the
+// last two. `flow[from][to]` is the chance of going from one to the other through those that are
+// out.
+pub fn chance_of_goal(take flow: List<List<Fraction>>) -> Fraction {
+  (start, goal) = (flow.size - 2, flow.size - 1)
+  for out in 0..start {
     leaving = Fraction(1).checked_sub(flow[out][out]) else panic("a chance is at most one")
     if leaving.is_zero() { continue }
     visits = Fraction.of(leaving.denominator, leaving.numerator)
