@@ -6,12 +6,20 @@ import ./probe { Roll }
 // The function was run on these rolls, and returned this outcome.
 internal spec data Finished<T: Owned> { rolls: List<Roll>, outcome: T }
 
-// How many ways these dice could have fallen. The probability of the rolls is one in that many.
+// How many ways these dice could have fallen, counting one for each unit of weight.
 internal spec fn combinations(rolls: [Roll]) -> Int {
   claim result >= 1
 
   last = rolls.last() else return 1
-  combinations(rolls[..rolls.size - 1]) * last.die.sides()
+  combinations(rolls[..rolls.size - 1]) * last.die.whole_weight()
+}
+
+// How many of those give these rolls. That's 1 if all of the dice are plain.
+internal spec fn ways(rolls: [Roll]) -> Int {
+  claim result >= 1
+
+  last = rolls.last() else return 1
+  ways(rolls[..rolls.size - 1]) * last.die.weight_of(last.face)
 }
 
 // Whether each outcome has exactly the probability of the runs that ended with it, the remainder is
@@ -32,10 +40,14 @@ internal spec fn are_distinct<T: Owned>(runs: [Finished<T>]) -> Bool {
 
 // Whether each run's probability is a whole number of parts out of `whole`.
 internal spec fn are_whole<T: Owned>(runs: [Finished<T>], whole: Int) -> Bool {
-  every run in runs { share(run.rolls, whole) * combinations(run.rolls) == whole }
+  every run in runs {
+    share(run.rolls, whole) * combinations(run.rolls) == whole * ways(run.rolls)
+  }
 }
 
-internal spec fn share(rolls: [Roll], whole: Int) -> Int { whole / combinations(rolls) }
+internal spec fn share(rolls: [Roll], whole: Int) -> Int {
+  whole * ways(rolls) / combinations(rolls)
+}
 
 internal spec fn share_of<T: Key + Owned>(runs: [Finished<T>], outcome: T, whole: Int) -> Int {
   runs.sum(run => if run.outcome == outcome { share(run.rolls, whole) } else { 0 })
@@ -70,6 +82,16 @@ internal proof fn shares_scale<T: Key + Owned>(runs: [Finished<T>], whole: Int, 
 }
 
 internal proof fn share_is(rolls: [Roll], whole: Int, weight: Int) {
-  require weight * combinations(rolls) == whole
+  require weight * combinations(rolls) == whole * ways(rolls)
   claim share(rolls, whole) == weight
+}
+
+// If `before` is the weight of some rolls, `after` is their weight with one more.
+internal proof fn one_more_roll(rolls: [Roll], next: Roll, whole: Int, before: Int, after: Int) {
+  require before * combinations(rolls) == whole * ways(rolls)
+  require after * next.die.whole_weight() == before * next.die.weight_of(next.face)
+  claim after * combinations(rolls + [next]) == whole * ways(rolls + [next])
+
+  prove combinations(rolls + [next]) == combinations(rolls) * next.die.whole_weight()
+  prove ways(rolls + [next]) == ways(rolls) * next.die.weight_of(next.face)
 }

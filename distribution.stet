@@ -34,7 +34,7 @@ pub type Odds<T: Key + Copy + Owned> {
   summary: Summary,
 }
   claim @whole.value() > 0
-  claim @summary.fits(@weights)
+  claim @summary.fits(@weights, @whole)
 
   // The outcomes' probabilities and the unexplored remainder add up to exactly one.
   claim total(@weights) + @remainder.value() == @whole.value()

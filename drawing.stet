@@ -16,7 +16,7 @@ internal type Digest = [u8; 32]
 const block_size = 32
 
 fn summarize<T: Key>(weights: Map<T, Nat>, whole: Nat) -> Summary {
-  claim result.fits(weights)
+  claim result.fits(weights, whole)
 
   var starts = List<Nat>(), sum = Nat.zero()
   for face in 0..weights.size {
@@ -35,6 +35,8 @@ fn summarize<T: Key>(weights: Map<T, Nat>, whole: Nat) -> Summary {
 
 // Returns true if each outcome has an equal part of the whole.
 fn is_even<T: Key>(weights: Map<T, Nat>, whole: Nat) -> Bool {
+  claim if result { are_even(weights, whole) }
+
   if weights.is_empty() { return false }
   first = weights.value_at(0)
   first.mul(Nat.from_u64(u64(weights.size))) == whole
@@ -124,6 +126,13 @@ spec fn weight_before<T: Key>(weights: Map<T, Nat>, face: Int) -> Int {
   weights.values()[..face.clamp(0, weights.size)].sum(weight => weight.value())
 }
 
-spec fn Summary.fits<T: Key>(self, weights: Map<T, Nat>) -> Bool {
-  every block, start in @starts { start.value() == weight_before(weights, block * block_size) }
+spec fn Summary.fits<T: Key>(self, weights: Map<T, Nat>, whole: Nat) -> Bool {
+  (every block, start in @starts { start.value() == weight_before(weights, block * block_size) })
+    and (@digest is not none or are_even(weights, whole))
+}
+
+spec fn are_even<T: Key>(weights: Map<T, Nat>, whole: Nat) -> Bool {
+  weights.size > 0 and every face in 0..weights.size {
+    weights.value_at(face).value() * weights.size == whole.value()
+  }
 }

@@ -104,10 +104,14 @@ fn Ledger.level_below(edit self, parent: LevelId, part: Fraction) -> LevelId {
   ways = @levels[parent].ways.mul(part.numerator)
   out_of = @levels[parent].out_of.mul(part.denominator)
   spec before = self
+  spec (above, below) = (@levels[parent].ways.value(), @levels[parent].out_of.value())
+  proof level_is(self, parent)
 
   // A search goes in order of probability, so only the last level is worth trying to share.
   last = @levels.size - 1
   if @levels[last].out_of == out_of and @levels[last].ways == ways {
+    proof level_is(self, last)
+    proof weights_divide(@whole.value(), @weight_at(parent), @weight_at(last), above, below, part)
     prove @growth(before) == 1
     return last
   }
@@ -117,9 +121,12 @@ fn Ledger.level_below(edit self, parent: LevelId, part: Fraction) -> LevelId {
   } else {
     @scale(part.denominator)
     prove @growth(before) == part.denominator.value()
+    proof quotient_is(@whole.value(), out_of.value(), quotient(before.whole.value(), below))
   }
 
   @add_level(ways, out_of)
+  prove @has_probability(parent, above, below)
+  proof weights_divide(@whole.value(), @weight_at(parent), @weight_at(last + 1), above, below, part)
   last + 1
 }
 
@@ -188,7 +195,10 @@ internal fn Ledger.odds(self) -> Odds<T> {
       weight_in(weights, outcome) == credit_of_all(@levels[..at], outcome, whole)
     }
 
-    weight = divide_exactly(@whole, level.out_of).mul(level.ways)
+    unit = divide_exactly(@whole, level.out_of)
+    proof quotient_is(whole, level.out_of.value(), unit.value())
+    weight = unit.mul(level.ways)
+    prove weight.value() == level.weight(whole)
     add_settled(edit weights, level.settled, weight)
     open = open.add(weight.mul(Integer.from_i128(level.open).magnitude))
     if level.carved > 0 {
@@ -259,7 +269,7 @@ internal spec fn Ledger.weight_at(self, id: Int) -> Int {
 
 // Whether each of a level's sequences has a probability of `ways` in `out_of`.
 internal spec fn Ledger.has_probability(self, id: Int, ways: Int, out_of: Int) -> Bool {
-  0 <= id < @levels.size and @weight_at(id) * out_of == @whole.value() * ways
+  @weight_at(id) * out_of == @whole.value() * ways
 }
 
 // How many times larger the whole is than it was.
@@ -331,7 +341,38 @@ proof fn quotient_is(whole: Int, parts: Int, each: Int) {
   claim whole % parts == 0 and quotient(whole, parts) == each
 }
 
-proof fn weights_divide(whole: Int, weight: Int, one_in: Int, part: Int, sides: Int) {
-  require whole > 0, weight * one_in == whole, part * (one_in * sides) == whole
-  claim part * sides == weight
+// Two weights are in the same ratio as their probabilities.
+proof fn weights_divide(
+  whole: Int,
+  upper: Int,
+  lower: Int,
+  ways: Int,
+  out_of: Int,
+  part: Fraction,
+) {
+  require out_of > 0, upper * out_of == whole * ways
+  require lower * (out_of * part.denominator.value()) == whole * (ways * part.numerator.value())
+  claim part.is_ratio(lower, upper)
+}
+
+// When the whole grows, a level keeps its probability.
+internal proof fn keeps_probability<T: Key + Copy + Owned>(
+  ledger: Ledger<T>,
+  earlier: Ledger<T>,
+  id: Int,
+  ways: Int,
+  out_of: Int,
+) {
+  require ways > 0, earlier.has_probability(id, ways, out_of)
+  require ledger.is_scaled(earlier, ledger.growth(earlier))
+  claim ledger.has_probability(id, ways, out_of)
+
+  prove 0 <= id < earlier.levels.size
+  prove ledger.weight_at(id) == earlier.weight_at(id) * ledger.growth(earlier)
+}
+
+proof fn level_is<T: Key + Copy + Owned>(ledger: Ledger<T>, id: Int) {
+  require 0 <= id < ledger.levels.size
+  claim ledger.levels[id].out_of.value() > 0
+  claim ledger.has_probability(id, ledger.levels[id].ways.value(), ledger.levels[id].out_of.value())
 }

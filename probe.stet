@@ -5,7 +5,7 @@ import ./die { Catalog, Die }
 import ./distribution { Odds }
 import ./spare { Spare }
 
-internal data Roll { die: Die, face: Int } where 0 <= face < die.sides()
+internal data Roll { die: Die, face: Int } where die.allows(face)
 
 internal fn roll_on(die: Die, turn: Int) -> Roll { Roll { die, face: die.face_on(turn) } }
 
@@ -82,12 +82,20 @@ pub Probe is Dice {
   }
 
   fn face_of_pick(edit self, weights: [Int]) -> Int fails RunStopped {
+    claim @follows(
+      old self,
+      (old @catalog).die_of_pick(weights),
+      if succeeds { result } else { none },
+    )
+
     sides = weights.size
     if @unscripted is not none { return @spare.pick(weights) else fail RunStopped { sides } }
     @next(@catalog.die_of_pick(weights))
   }
 
   fn face_of_draw<T: Key + Copy + Owned>(edit self, odds: Odds<T>) -> Int fails RunStopped {
+    claim @follows(old self, (old @catalog).die_of_draw(odds), if succeeds { result } else { none })
+
     sides = odds.sides()
     if @unscripted is not none { return @spare.draw(odds) else fail RunStopped { sides } }
     face = @next(@catalog.die_of_draw(odds))
@@ -96,9 +104,12 @@ pub Probe is Dice {
   }
 }
 
-// A run gets the script's faces in order, until it asks for a die that isn't like the script's
-// next.
+// Returns the script's next face, or stops the run if that was for a different die.
 fn Probe.next(edit self, take die: Die) -> Int fails RunStopped {
+  proved require @unscripted is none
+  claim @follows(old self, die, if succeeds { result } else { none })
+  claim if succeeds { die.weight_of(result) > 0 }
+
   if @script.get(@used) is some(roll) and roll.die.is_like(die) {
     @used += 1
     return roll.face
@@ -109,6 +120,8 @@ fn Probe.next(edit self, take die: Die) -> Int fails RunStopped {
   fail RunStopped { sides }
 }
 
+// A run gets the script's faces in order, until it asks for a die that isn't like the script's
+// next.
 spec fn Probe.follows(self, before: Probe, die: Die, face: Int?) -> Bool {
   next = if before.unscripted is none { before.script.get(before.used) } else { none }
   @script == before.script

@@ -4,7 +4,7 @@ part truth, proofs/pruning, proofs/ratios
 import big { Nat }
 import ./account {
   Finished, are_distinct, are_whole, combinations, share, share_is, share_of, share_of_all,
-  shares_scale,
+  shares_scale, ways,
 }
 import ./dice { Dice }
 import ./die { Die }

@@ -1,14 +1,14 @@
 // Runs a function on each sequence of rolls, with the most probable first.
 import ./account {
-  Finished, accounts_for, are_distinct, are_whole, combinations, share_is, share_of, share_of_all,
-  shares_scale,
+  Finished, accounts_for, are_distinct, are_whole, combinations, one_more_roll, share_is, share_of,
+  share_of_all, shares_scale, ways,
 }
 import ./decimals { decimal }
 import ./die { Catalog, Die }
 import ./distribution { Odds }
 import ./fraction { Fraction }
 import ./frontier { Frontier }
-import ./ledger { Ledger, LevelId, first_level }
+import ./ledger { Ledger, LevelId, first_level, keeps_probability }
 import ./probe { Probe, Roll, RunStopped, Unrepeatable, confirm, discover, faces, roll_on }
 import ./tree { Fork, ForkId, Sequence, Tree, paths_differ }
 
@@ -99,7 +99,7 @@ type Search<T: Key + Copy + Owned> {
   }
   claim @ledger.open_weight() == @ledger.whole.value() - share_of_all(@runs, @ledger.whole.value())
   claim every id, fork in @tree.forks {
-    @ledger.has_probability(fork.level, 1, combinations(@tree.paths[id]))
+    @ledger.has_probability(fork.level, ways(@tree.paths[id]), combinations(@tree.paths[id]))
   }
   claim are_distinct(@runs) and are_named(@runs, @settled, @tree)
   claim are_examples(@examples, @tree, @runs)
@@ -196,13 +196,28 @@ fn Search.try_batch<T: Key + Copy + Owned, E>(
 
   level = @open(model, first, end, batch.to - batch.from)
   for id in batch.from..batch.to {
+    invariant @is_below(level, model, first)
+
     if not @tree.forks[id].is_like(model) { panic("a batch's forks are alike") }
     var script = @tree.rolls(@tree.forks[id].reached_by)
     script.push(roll_on(model.die, first))
     last = script.size - 1
     for turn in first..end {
+      invariant @is_below(level, model, first)
+      invariant id < @tree.forks.size and @tree.forks[id].is_like(model)
+      invariant script.size == last + 1 and script[..last] == @tree.paths[id]
+      invariant script[last].die == model.die
+
       if not @spend() { return false }
       script[last].face = model.die.face_on(turn)
+      prove script == @tree.path(:after(id, turn))
+      proof one_more_roll(
+        @tree.paths[id],
+        script[last],
+        @ledger.whole.value(),
+        @ledger.weight_at(model.level),
+        @ledger.weight_at(level),
+      )
       @try_sequence(:after(id, turn), script, level, function)
     }
   }
@@ -231,8 +246,7 @@ inline fn Search.try_sequence<T: Key + Copy + Owned, E>(
 ) fails Unrepeatable | E {
   proved require script == @tree.path(sequence) and @has_level(sequence, level)
   claim @tree.extends(old @tree)
-  claim @ledger.weight_at(level) == (old @ledger).weight_at(level)
-    and @ledger.whole == old @ledger.whole
+  claim @ledger.is_scaled(old @ledger, 1)
 
   // A run is only counted once the function has been seen to repeat it.
   claim before Search<T>.settle(_, settled, _, given) {
@@ -268,8 +282,7 @@ fn Search.settle(edit self, sequence: Sequence, level: LevelId, outcome: T) {
   proved require @has_level(sequence, level)
   claim @runs == old @runs + [Finished { rolls: @tree.path(sequence), outcome }]
   claim @tree.extends(old @tree)
-  claim @ledger.weight_at(level) == (old @ledger).weight_at(level)
-    and @ledger.whole == old @ledger.whole
+  claim @ledger.is_scaled(old @ledger, 1)
 
   proof share_is(@tree.path(sequence), @ledger.whole.value(), @ledger.weight_at(level))
   @tree.use(sequence)
@@ -294,6 +307,9 @@ fn Search.add_fork(edit self, sequence: Sequence, level: LevelId, take die: Die)
 // Opens a sequence for each of these turns, which are equally probable, on each of `count` forks
 // that are like this one. Returns their level.
 fn Search.open(edit self, fork: Fork, first: Int, end: Int, count: Size) -> LevelId {
+  proved require 0 <= first < fork.die.turns()
+  claim @is_below(result, fork, first)
+
   spec before = @ledger
   level = if fork.die.is_plain() {
     @ledger.split(fork.level, fork.die.sides(), count)
@@ -301,11 +317,31 @@ fn Search.open(edit self, fork: Fork, first: Int, end: Int, count: Size) -> Leve
     @ledger.carve(fork.level, fork.die.probability_on(first), (end - first) * count)
   }
 
+  prove every id, other in @tree.forks {
+    @ledger.has_probability(other.level, ways(@tree.paths[id]), combinations(@tree.paths[id]))
+  } by {
+    keeps_probability(
+      @ledger,
+      before,
+      other.level,
+      ways(@tree.paths[id]),
+      combinations(@tree.paths[id]),
+    )
+  }
+
   proof shares_scale(@runs, before.whole.value(), @ledger.growth(before))
   level
 }
 
+// Whether a level has the probability of a fork's level times that of the face on this turn.
+spec fn Search.is_below(self, level: LevelId, fork: Fork, turn: Int) -> Bool {
+  0 <= turn < fork.die.turns()
+    and @ledger.weight_at(level) * fork.die.whole_weight()
+      == @ledger.weight_at(fork.level) * fork.die.weight_of(fork.die.face_on(turn))
+}
+
 // Whether a level has the probability of this sequence.
 spec fn Search.has_level(self, sequence: Sequence, level: LevelId) -> Bool {
-  @ledger.has_probability(level, 1, combinations(@tree.path(sequence)))
+  rolls = @tree.path(sequence)
+  @ledger.has_probability(level, ways(rolls), combinations(rolls))
 }
