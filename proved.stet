@@ -6,7 +6,7 @@ import ./account {
   Finished, are_distinct, are_whole, combinations, share, share_is, share_of, share_of_all,
   shares_scale, ways,
 }
-import ./dice { Dice }
+import ./dice { Dice, are_weights }
 import ./die { Die }
 import ./distribution { Bounds, Odds, are_apart, covers_leads, is_furthest_apart, lead }
 import ./fraction { Fraction, ratios_compare }
@@ -21,6 +21,16 @@ pub fn explore_retry_loop(budget: Budget) -> Odds<Int> {
       face = dice.below(8)
       if face < 6 { return face }
     }
+  }, budget)
+
+  found.odds
+}
+
+// The same for a stage that makes every kind of roll.
+pub fn explore_stage(earlier: Odds<Int>, budget: Budget) -> Odds<Int> {
+  found = odds.explore((edit dice) => {
+    if dice.chance_of(6, 1_000) { return dice.pick([1, 0, 6, 3]) }
+    if dice.below(2) == 0 { dice.draw(earlier) } else { 0 }
   }, budget)
 
   found.odds
@@ -45,6 +55,44 @@ pub fn roll_between(low: Int, high: Int, face: Int) -> (Int, List<Int>) {
   var loaded = LoadedDice { face }
   number = loaded.between(low, high)
   (number, loaded.rolled)
+}
+
+// In each of these three, one die is rolled, with a side for each unit of weight. Each face gets a
+// stretch of as many sides as its weight, so it has exactly its odds.
+pub fn roll_chance(wins: Int, tries: Int, side: Int) -> (Bool, List<Int>) {
+  require 0 <= side < tries, 0 <= wins <= tries
+  claim result.0 == (side >= tries - wins) and result.1 == [tries]
+
+  var loaded = LoadedDice { face: side }
+  is_won = loaded.chance_of(wins, tries)
+  (is_won, loaded.rolled)
+}
+
+pub fn roll_pick(weights: [Int], side: Int) -> (Int, List<Int>) {
+  proved require are_weights(weights), 0 <= side < weights.sum() <= Int.max_value()
+  claim 0 <= result.0 < weights.size and result.1 == [weights.sum()]
+  claim 0 <= side - weights[..result.0].sum() < weights[result.0]
+
+  var loaded = LoadedDice { face: side }
+  position = loaded.pick(weights)
+  (position, loaded.rolled)
+}
+
+pub fn roll_draw(source: Odds<Int>, side: Int) -> (Int?, List<Int>) {
+  proved require 0 <= side < source.whole.value() <= Int.max_value()
+
+  // Unfinished odds are refused before anything is rolled, and no others are.
+  claim (result.0 is none) == not source.is_exact()
+  claim if result.0 is some(face) {
+    0 <= side - source.face_start(face) < source.face_weight(face)
+      and result.1 == [source.whole.value()]
+  } else {
+    result.1.is_empty()
+  }
+
+  var loaded = LoadedDice { face: side }
+  face: Int? = loaded.face_of_draw(source) catch _ { none }
+  (face, loaded.rolled)
 }
 
 // What a caller learns about one outcome: its bounds on each side, and if it's listed as biased.
