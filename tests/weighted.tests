@@ -1,5 +1,8 @@
 // Searches functions that use chances and picks.
 import odds { Budget, Dice, Effort, Fraction, Unrepeatable, WrongRolls }
+import random
+import sim
+import tasks
 
 fn prizes(edit dice: any Dice, chests: Int) -> Int {
   var count = 0
@@ -83,4 +86,28 @@ test change {
   [2, 1, 1], [4, 3, 1] => "rolled a 3-sided die on two runs, but the weights differed"
   [1, 0], [0, 1]       => "rolled a 2-sided die on two runs, but the weights differed"
   [1, 1, 0], [-2]      => "rolled a 3-sided die on one run, and rolled a 2-sided die on another"
+}
+
+fn is_a_mistake(wins: Int, tries: Int, weights: [Int]) -> Bool {
+  sim.allow_panics(1)
+  listed = copy weights
+  _ = tasks.isolated(() => {
+    var rng = random.new(1)
+    (rng.chance_of(wins, tries), rng.pick(listed))
+  }) catch _ {
+    return true
+  }
+
+  false
+}
+
+test is_a_mistake {
+  0, 1, [0, 1]  => false
+  1, 1, [1]     => false
+  0, 0, [1]     => true
+  -1, 5, [1]    => true
+  6, 5, [1]     => true
+  1, 1, [5, -1] => true
+  1, 1, [0, 0]  => true
+  1, 1, []      => true
 }
