@@ -120,8 +120,6 @@ fn face_at(weights: [Int], point: Nat) -> Int {
 
   var left = point.to_integer().to_i128() else panic("the point is below the total")
   for face, weight in weights {
-    invariant left >= 0 and left == point.value() - weights[..face].sum()
-
     if left < weight { return face }
     left -= weight
   }

@@ -171,13 +171,11 @@ fn Weights.heaviest_first(self) -> List<Size> {
     if @allows(face) { order.push(face) }
   }
 
-  spec unsorted = order
   order.sort_with((first, second) => match self {
     :picked(each) => each[first] > each[second]
     :drawn(_, each) => each[first].compare(each[second]) > 0
   })
 
-  proof permutation_distinct(order, unsorted, face => face)
   order
 }
 

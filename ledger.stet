@@ -125,6 +125,8 @@ fn Ledger.level_below(edit self, parent: LevelId, part: Fraction) -> LevelId {
   }
 
   @add_level(ways, out_of)
+
+  // The parent's probability is what it was, even if the whole has grown.
   prove @has_probability(parent, above, below)
   proof weights_divide(@whole.value(), @weight_at(parent), @weight_at(last + 1), above, below, part)
   last + 1
@@ -366,9 +368,6 @@ internal proof fn keeps_probability<T: Key + Copy + Owned>(
   require ways > 0, earlier.has_probability(id, ways, out_of)
   require ledger.is_scaled(earlier, ledger.growth(earlier))
   claim ledger.has_probability(id, ways, out_of)
-
-  prove 0 <= id < earlier.levels.size
-  prove ledger.weight_at(id) == earlier.weight_at(id) * ledger.growth(earlier)
 }
 
 proof fn level_is<T: Key + Copy + Owned>(ledger: Ledger<T>, id: Int) {

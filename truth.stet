@@ -74,8 +74,6 @@ pub proof fn truth_is_within_bounds(
 
   // The outcome has at least its own runs, and at most all that the others' runs leave.
   prove least * whole <= exact * searched <= most * whole
-  ratios_compare(truth, exact, whole, bounds.low, least, searched)
-  ratios_compare(bounds.high, most, searched, truth, exact, whole)
 }
 
 // A draw from a search's odds gives each face no more than the true probability of calling the

@@ -48,7 +48,6 @@ proof fn returns_at_most_all(plan: Plan, outcome: Int, whole: Int) {
       branch => branch.weight,
       branch => portion(whole, total, branch.weight),
     )
-    prove branches.sum(branch => portion(whole, total, branch.weight)) <= whole
   }
 }
 
@@ -137,6 +136,8 @@ proof fn runs_fit(plan: Plan, runs: [Finished<Int>], outcome: Int, whole: Int, s
     earlier = runs[..runs.size - 1]
     pruning_takes(plan, last.rolls, last.outcome, outcome, whole)
     reaches_enough(plan, last.rolls, last.outcome, whole)
+
+    // The search credited the run with no more than its true probability.
     prove reaching(plan, last.rolls, whole) * searched >= share(last.rolls, searched) * whole by {
       scaled_up(
         whole * ways(last.rolls),
