@@ -23,7 +23,7 @@ None.
 - A one-sided die counts as a roll, and its face as a sequence. So does a chance, a pick or a draw with one possible face. A face of weight 0 is never tried, and costs nothing.
 - Two rolls are the same if they have as many faces, and each face has the same probability. Faces of weight 0 count, and a draw's outcomes don't. If only the weights differed, both behaviors in `Unrepeatable` are `:rolled` with the same number.
 - A draw from unfinished odds is recorded as a limit once the search reaches it, even if the budget runs out before its faces are tried. One that lies beyond `max_rolls` isn't made, so only `max_rolls` is named.
-- A source that only has plain rolls is real dice, even if it passes them on to a search. It gets one die with a side for each unit of weight, with no reducing, or 256-sided dice if that's more sides than an Int can count.
+- A source that only has plain rolls is real dice, even if it passes them on to a search. It gets one die with a side for each unit of weight, or 256-sided dice if that's more sides than an Int can count. The weights aren't reduced first, so 1, 2 and 2, 4 ask it for different dice.
 - Outcomes are listed in the order found. Differences are listed with the widest gap first.
 - A target is refused if it lists an outcome twice, has a negative weight or no weight at all, or has fractions that don't add up to one. An outcome that it leaves out has the probability 0.
 - A function that catches the failure of its dice, in a search or a replay, gets 1,000 random rolls, then 1,000 failures, then 2,000 rolls, 4,000 failures and so on. Those don't count toward the budget. A draw from odds that have no outcome fails every time.

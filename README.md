@@ -30,21 +30,57 @@ biased:
 ```
 Change the roll to `at + dice.below(deck.size - at)`, and it prints `matches exactly`. A `random.Rng` is `Dice` too, so the function that you measured is the one that you ship. demo/main.stet shows more, and `stet build demo/main.stet -o tmp/demo` builds it.
 
+## Weighted rolls and stages
+A chance is one roll with two faces, however small it is. Three chests that each hold a prize 6 times in 1,000 take 15 sequences:
+
+```stet
+chests = odds.explore((edit dice) => {
+  var prizes = 0
+  for _ in 0..3 {
+    if dice.chance_of(6, 1_000) { prizes += 1 }
+  }
+
+  prizes
+})
+
+Console.print("{chests.odds.bounds(3)}")  // 27/125000000
+```
+
+A long process can be explored in stages, each of which draws from the odds of the last. Ten dice have over 60 million sequences, but their tenth stage has 323:
+
+```stet
+var sum = Odds.uniform([0])
+for _ in 0..10 {
+  sum = odds.explore((edit dice) => dice.draw(sum) + dice.between(1, 6)).odds
+}
+
+Console.print("{sum.bounds(35)}")  // 7631/104976
+```
+
+- **Stages help when many sequences lead to the same outcome,** as with a sum, or a helper that retries, since the next stage tries each outcome just once. If every sequence has its own outcome, as in a shuffle of different cards, they save nothing.
+- **A stage's outcome has to hold all that later stages depend on.** If a bonus depends on the last die, return the sum and that die together. Each draw is independent, like a new call of the function, so draw once to get both.
+- **A draw from unfinished odds** gives each outcome its lower bound, and the rest stays unexplored in the new search too. A search or a replay allows that. Real dice fail with `UnfinishedOdds`, before they roll.
+
 ## Calls
 | Call | What it does |
 |-|-|
 | `dice.below(n)`, `dice.between(low, high)` | Rolls from 0 to `n - 1`, or from `low` to `high`. |
+| `dice.chance_of(k, n)` | Returns true with a probability of `k` in `n`. Its face 0 is false, and 1 is true. |
+| `dice.pick(weights)` | Returns a position in a list of Ints, from 0, in proportion to its weight. That's also its face. |
+| `dice.draw(odds)` | Returns an outcome of a target or a search, with its probability. Its face is its position in `odds.outcomes()`. |
 | `odds.explore(function, budget)` | Tries each sequence of rolls, with the most probable first. The budget is optional. Print the result for a report. |
 | `found.odds.outcomes()` | Lists the outcomes that were seen. |
 | `found.odds.probability(outcome)` | Returns an exact `Fraction`, or none if something is unexplored. |
 | `found.odds.bounds(outcome)` | Returns a `low` and a `high`, even for an outcome that wasn't seen. |
 | `found.odds.unexplored()` | Returns the probability of all that wasn't followed to its end. |
 | `found.example(outcome)` | Returns the most probable sequence within `max_rolls` that leads to an outcome. Each roll counts from 0. |
-| `found.effort` | Says how many sequences were tried, and which limits were hit. |
+| `found.effort` | Says how many sequences were tried, and which limits were hit, including an unfinished draw. |
 | `odds.replay(rolls, function)` | Runs the function once on those rolls. |
 | `Odds.uniform([a, b])`, `Odds.weighted([(a, 1), (b, 3)])`, `Odds.exactly([(a, Fraction(1, 4)), (b, Fraction(3, 4))])` | Makes a target. |
 | `odds.orderings(items, max_items)` | Lists each order of the items once, for a shuffle's target. The limit is optional. |
 | `found.odds.compare_to(target)` | Returns a verdict. To compare two functions, pass `other.odds`. |
+
+A source of your own only needs `below` to be `Dice`, and the other rolls are made from that.
 
 | Verdict | What it means |
 |-|-|
@@ -53,7 +89,7 @@ Change the roll to `at + dice.below(deck.size - at)`, and it prints `matches exa
 | `:undecided(most)` | No bias was proven, and no outcome is off by more than `most`. Against an exact target, that's the unexplored remainder. This is the best that a retry loop can get, so check that `most` is small. |
 
 ## Budgets
-The default is `Budget { max_sequences: 1_000_000, max_rolls: 1_000 }`. Unfinished sequences count, so two six-sided dice take 1 + 6 + 36. `max_rolls` limits the length of each. Whatever lies beyond either limit is the unexplored remainder.
+The default is `Budget { max_sequences: 1_000_000, max_rolls: 1_000 }`. Unfinished sequences count, so two six-sided dice take 1 + 6 + 36. A chance, a pick or a draw is one roll, and each face that it can land on is one sequence. `max_rolls` limits the length of each. Whatever lies beyond either limit is the unexplored remainder.
 
 The default covers a shuffle of 9 cards, in about a second and 350 MB. With a larger budget, 10 cards take ten times both, and `dice.below(1 << 32) % 6` takes about 90 seconds and hardly any memory. A full deck is out of reach, and gets the bounds 0 to 1, so measure a shuffle on a few cards.
 
@@ -61,18 +97,22 @@ The default covers a shuffle of 9 cards, in about a second and 350 MB. With a la
 
 Each run starts from the first roll, so a search's time grows with the length of its sequences too. Long sequences of many different dice also make fractions with thousands of digits, and then each outcome's bounds take milliseconds to work out or print.
 
+A pick reads its whole list in each run, and a draw doesn't, so for thousands of weights make `Odds` once, outside your function, and draw from them. A search keeps one copy of each different list of weights that it meets.
+
 ## Your function
 - **Its outcome has to work as a Map's key.** Turn a float into a number or a category first.
 - **It must depend on nothing but its rolls.** Otherwise `explore` fails with `Unrepeatable`, which has the rolls after which two runs differed. Each sequence that finishes or fails is run twice to look for that, but a rare difference can go unseen.
 - **It's stopped by a failure.** A roll that the search hasn't chosen yet fails with `RunStopped`, so most runs end early. If your function catches that, the rest of its run is ignored, and gets random rolls and more failures until it ends. A loop that catches every failure can't be stopped, so it has to end by itself, whatever the budget.
 - **Its own failure ends the search,** and reaches the caller of `explore` if the same rolls fail a second time. To count a failure, catch it by its type, as in `catch Rejected(_) { … }`, and return it as an outcome.
-- **It can only be stopped when it rolls.** A loop that never rolls hangs the search, and a panic ends it. `dice.below(0)` panics.
+- **It can only be stopped when it rolls.** A loop that never rolls hangs the search, and a panic ends it. `dice.below(0)` panics. So does a chance with `n` below 1 or `k` outside 0 to `n`, and a pick with a negative weight or no positive one.
 
 ## What's proved
-**The search**
-- The probabilities of the listed outcomes and the unexplored remainder add up to exactly one. The remainder is added up from the sequences that are still open, and not found by subtraction.
+**The search,** with any mix of rolls
+- The probabilities of the listed outcomes and the unexplored remainder add up to exactly one. The remainder is added up from the sequences that are still open, and not found by subtraction from one. A sequence that reaches a weighted roll counts as open, less the faces that the search has opened.
 - An outcome's lower bound is the sum of the probabilities of the counted runs that ended with it, and its upper bound is that plus the remainder. No two of those runs have the same rolls.
 - **The true probability lies within the bounds, whatever the budget,** for any function that does on those rolls what it was seen to do. truth.stet states this of a finite tree of rolls. A loop is unrolled to any depth, and the step from there to its limit isn't part of the proof.
+- That allows for a draw whose outcomes are truly more probable than their lower bounds, or that has outcomes which weren't seen. A search's odds are proved to make such a draw, so the bounds hold through any number of stages.
+- A search gives each face of a pick or a draw the probability that it was given, and a run only follows a sequence while each roll is the same as the one that was recorded. A search knows odds that it has already drawn from by the SHA-256 of their weights, and it's assumed that no two have the same.
 - A run is only counted once the function has been run again on the same rolls, has used them all, and has returned the same outcome.
 - An outcome has an example exactly when a counted run ended with it, and the example is the rolls of such a run.
 
@@ -85,6 +125,8 @@ Each run starts from the first roll, so a search's time grows with the length of
 **The parts**
 - A target that's accepted has the probabilities that it was given. `Odds.uniform` and `Odds.weighted` accept just the lists that have no repeat, no negative weight, and some weight.
 - `dice.between` stays within its range. On dice that are loaded to give any one face, it rolls a single die with a face for each number, and returns `low` plus the face.
+- A chance, a pick or a draw never lands on a face of weight 0.
+- On a source that only has plain rolls, each of them rolls a single die with a side for each unit of weight, and each face gets as many sides as its weight. That's for a total that fits in an Int, and larger ones are only tested. A draw there is refused just when its odds are unfinished, and then nothing is rolled.
 - Adding, subtracting, multiplying and comparing fractions give the exact answers, and so does `Bounds.has`.
 
 The proofs are checked with Int or a list of Ints as the outcome's type, and those of the search with the functions that this package explores. They cover calls that return, and assume the claims of `big`, `random` and std. They'd allow a search that gave up early with wide bounds, so how far it gets is only tested.
@@ -92,10 +134,14 @@ The proofs are checked with Int or a list of Ints as the outcome's type, and tho
 ## What's checked on every call
 A panic reports any of these, and the proofs rely on that.
 - No sequence ends or forks twice, and no more are closed than were open.
+- Sequences whose probability is worked out together are equally probable, and have the same next roll.
+- A face that a search gives to a draw has weight in those odds.
 - A fraction is reduced without a remainder.
 
 ## What's only tested
 - **The order of the search, and its budget.** It's compared run for run with a plain search, on generated functions that have retry loops, endless loops, dice of up to 2^62 sides and sequences of dozens of rolls. Their true probabilities are worked out another way, and have to lie within the bounds. That also covers an example being the most probable one, and the few lines that call your function and pass on its outcome. Searches of many different dice are timed against their rolls.
+- **The same for weighted rolls,** on generated processes of three stages that loop, mix every kind of roll and draw from unfinished odds. That covers the limits that an effort records, and that rolls with the same probabilities count as the same.
+- **Real dice, when a total is too large for an Int.** Their plain rolls are searched to within 1e-23, and the weights have to lie within those bounds.
 - **Stopping a function that catches failures,** whether it catches some of them or does so at each level of a recursion.
 - **Noticing unrepeatable functions.** Generated functions misbehave at any run and any roll, and the search has to report the first contradiction, and report none if there was none. Some of them also fail on certain rolls, and that has to be seen twice before it's passed on. The last check of the examples is tried on sequences of up to 1,000 rolls.
 - **That a list of orders is complete, and is refused just when it's over the limit.** Short lists are compared with a plain model, and long ones are counted by factorials.
