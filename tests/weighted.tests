@@ -88,26 +88,25 @@ test change {
   [1, 1, 0], [-2]      => "rolled a 3-sided die on one run, and rolled a 2-sided die on another"
 }
 
-fn is_a_mistake(wins: Int, tries: Int, weights: [Int]) -> Bool {
-  sim.allow_panics(1)
-  listed = copy weights
-  _ = tasks.isolated(() => {
-    var rng = random.new(1)
-    (rng.chance_of(wins, tries), rng.pick(listed))
-  }) catch _ {
-    return true
-  }
-
-  false
+fn roll_both(wins: Int, tries: Int, weights: [Int]) -> (Bool, Int) {
+  var rng = random.new(1)
+  (rng.chance_of(wins, tries), rng.pick(weights))
 }
 
-test is_a_mistake {
-  0, 1, [0, 1]  => false
-  1, 1, [1]     => false
-  0, 0, [1]     => true
-  -1, 5, [1]    => true
-  6, 5, [1]     => true
-  1, 1, [5, -1] => true
-  1, 1, [0, 0]  => true
-  1, 1, []      => true
+test "the smallest chances and picks are allowed" {
+  expect roll_both(0, 1, [0, 1]) == (false, 1) and roll_both(1, 1, [1]) == (true, 0)
+}
+
+test "a chance or a pick that makes no sense is a caller's mistake" {
+  (wins, tries, weights) = each<(Int, Int, List<Int>)>(
+    (0, 0, [1]),
+    (-1, 5, [1]),
+    (6, 5, [1]),
+    (1, 1, [5, -1]),
+    (1, 1, [0, 0]),
+    (1, 1, []),
+  )
+
+  sim.allow_panics(1)
+  expect tasks.isolated(() => roll_both(wins, tries, weights)) fails tasks.StopReport { .. }
 }
