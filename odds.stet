@@ -26,6 +26,7 @@ pub type Unrepeatable = probe.Unrepeatable
 pub type BadTarget = distribution.BadTarget
 pub type Bounds = distribution.Bounds
 pub type Difference<T: Owned> = distribution.Difference<T>
+pub type ImpossibleCondition = distribution.ImpossibleCondition
 pub type Odds<T: Key + Copy + Owned> = distribution.Odds<T>
 pub type Verdict<T: Owned> = distribution.Verdict<T>
 
