@@ -137,3 +137,77 @@ test "a condition that only unexplored rolls could meet isn't called impossible"
   expect high.outcomes().is_empty() and high.unexplored() == Fraction(1)
   expect high.compare_to(Odds.uniform([6, 7])) == :undecided(Fraction(1))
 }
+
+// Odds whose last weight is unexplored, since the search stops before that face's second roll.
+fn with_remainder(weights: [u8], rest: u8) -> Odds<Int> {
+  faces = weights.map(weight => Int(weight)) + [Int(rest)]
+  found = odds.explore(
+    (edit dice) => {
+      face = dice.pick(faces)
+      if face < weights.size { face } else { dice.below(1) }
+    },
+    Budget { max_rolls: 1 },
+  )
+
+  found.odds
+}
+
+// A condition on the numbers from 0, which passes those whose bit is set.
+fn passes(mask: u8, outcome: Int) -> Bool { (mask >> (outcome % 8)) & 1 == 1 }
+
+test "each probability is the old one, divided by that of the condition" (
+  weights: List<u8>,
+  mask: u8,
+) {
+  all = List.filled_by(weights.size, at => (at, Int(weights[at]))) + [(weights.size, 1)]
+  target = Odds.weighted(all.reversed())
+  kept = all.reversed().filter(pair => passes(mask, pair.0))
+  sum = kept.sum(pair => pair.1)
+  if sum == 0 {
+    expect target.given(outcome => passes(mask, outcome)) fails ImpossibleCondition {}
+    return
+  }
+
+  expect listed(target.given(outcome => passes(mask, outcome)))
+    == kept.map(((outcome, weight)) => (outcome, "{Fraction(weight, sum)}"))
+}
+
+fn given_in_turn(source: Odds<Int>, first: u8, second: u8) -> Odds<Int> {
+  source.given(outcome => passes(first, outcome)).given(outcome => passes(second, outcome))
+}
+
+test "two conditions give the same odds as one that asks for both" (
+  weights: List<u8>,
+  rest: u8,
+  first: u8,
+  second: u8,
+) {
+  source = with_remainder(weights + [1], each(0, rest))
+  both = source.given(outcome => passes(first & second, outcome)) catch ImpossibleCondition(_) {
+    expect given_in_turn(source, first, second) fails ImpossibleCondition {}
+    return
+  }
+
+  in_turn = given_in_turn(source, first, second)
+  expect listed(in_turn) == listed(both) and in_turn.unexplored() == both.unexplored()
+}
+
+test "an outcome's bounds are reached when the remainder all goes to another, or to it" (
+  weights: List<u8>,
+  rest: u8,
+  mask: u8,
+  choice: u16,
+) {
+  // The last of the known outcomes always passes, and so does the one after it that wasn't seen.
+  known = weights + [1]
+  is_kept = List.filled_by(known.size + 1, at => at >= weights.size or passes(mask, at))
+  narrowed = with_remainder(known, rest).given(outcome => is_kept[outcome])
+  outcome = narrowed.outcomes()[choice % narrowed.outcomes().size]
+  ends = [known.size, outcome].map(lucky => {
+    var truth = List.filled_by(known.size, at => (at, Int(known[at]))) + [(known.size, 0)]
+    truth[lucky].1 += rest
+    Odds.weighted(truth).given(other => is_kept[other]).bounds(outcome).low
+  })
+
+  expect narrowed.bounds(outcome) == Bounds { low: ends[0], high: ends[1] }
+}

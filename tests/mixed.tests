@@ -1,7 +1,9 @@
 // Compares the search with a plain one, and with the true probabilities, on generated processes
 // that mix every kind of roll. Each stage may loop, and may draw from the odds of the one before.
 import big { Nat }
-import odds { Budget, Dice, Effort, Exploration, Fraction, Odds, Unrepeatable, WrongRolls }
+import odds {
+  Budget, Dice, Effort, Exploration, Fraction, ImpossibleCondition, Odds, Unrepeatable, WrongRolls,
+}
 import random
 import ./machines { Color, chance_of_goal }
 
@@ -169,6 +171,44 @@ test "each stage agrees with the model, and has the true probabilities in its bo
     stage = generated(edit rng)
     earlier = search_and_check(stage, earlier, any_budget(edit rng)).odds
     truth = true_chances(stage, truth)
+    expect Color.all.all(color => earlier.bounds(color).has(truth[Int(color)]))
+  }
+}
+
+// The true probabilities once only the allowed colors are left, or none if those can't happen.
+fn true_chances_given(truth: [Fraction], allowed: [Color]) -> List<Fraction>? {
+  var sum = Fraction(0)
+  for color in allowed { sum = sum.add(truth[Int(color)]) }
+  if sum.is_zero() { return none }
+
+  scale = Fraction.of(sum.denominator, sum.numerator)
+  Color.all.map(color => if allowed.has(color) {
+    truth[Int(color)].mul(scale)
+  } else {
+    Fraction(0)
+  })
+}
+
+test "the true probabilities stay in the bounds, with a condition after each stage" (seed: Int) {
+  var rng = random.new(seed), earlier = copy first_odds
+  var truth: List<Fraction> = [Fraction(0), Fraction(2, 3), Fraction(1, 3)]
+  for _ in 0..3 {
+    stage = generated(edit rng)
+    found = search_and_check(stage, earlier, any_budget(edit rng)).odds
+    allowed = Color.all.filter(_ => rng.below(3) > 0)
+    truth = true_chances_given(true_chances(stage, truth), allowed) else {
+      if found.is_exact() {
+        expect found.given(color => allowed.has(color)) fails ImpossibleCondition {}
+      } else {
+        expect found.given(color => allowed.has(color)).unexplored() == Fraction(1)
+      }
+
+      return
+    }
+
+    earlier = found.given(color => allowed.has(color))
+    expect earlier.outcomes() == found.outcomes().filter(color => allowed.has(color))
+    expect earlier.is_exact() == found.is_exact()
     expect Color.all.all(color => earlier.bounds(color).has(truth[Int(color)]))
   }
 }
