@@ -12,6 +12,30 @@ pub ImpossibleCondition is Shown {
 // these odds are unfinished, so are the new ones. A failure of the condition's own is passed on.
 pub fn Odds.given<T: Key + Copy + Owned, E>(self, condition: fn(T) -> Bool fails E) -> Odds<T>
     fails ImpossibleCondition | E {
+  spec passing = @weight_where(outcome => condition(outcome) catch _ { false })
+
+  claim if succeeds {
+    result.outcomes() == @outcomes().filter(outcome => condition(outcome) catch _ { false })
+  }
+
+  claim if succeeds {
+    result.entries() == @entries().filter(entry => condition(entry.key) catch _ { false })
+  }
+
+  // An outcome that passes keeps its weight, out of all the weight that may pass.
+  claim if succeeds {
+    every outcome: T {
+      result.weight_of(outcome)
+        == if (condition(outcome) catch _ { false }) { @weight_of(outcome) } else { 0 }
+    }
+  }
+
+  claim if succeeds {
+    result.remainder == @remainder and result.whole.value() == passing + @remainder.value()
+  }
+
+  claim if fails ImpossibleCondition { @is_exact() and passing == 0 }
+
   weights = @weights.filter((outcome, _) => condition(outcome))
 
   // Any of the remainder may pass, so all of it is kept. An outcome is least probable if it all
@@ -20,4 +44,19 @@ pub fn Odds.given<T: Key + Copy + Owned, E>(self, condition: fn(T) -> Bool fails
   for _, weight in weights { whole = whole.add(weight) }
   if whole.is_zero() { fail ImpossibleCondition {} }
   Odds.of_weights(weights, @remainder, whole)
+}
+
+// Each listed outcome and its weight, in order.
+pub spec fn Odds.entries(self) -> [MapEntry<T, Nat>] { @weights.entry_list() }
+
+// The weight of all the outcomes that pass a test.
+pub spec fn Odds.weight_where(self, passes: fn(T) -> Bool) -> Int {
+  @entries().sum(entry => if passes(entry.key) { entry.value.value() } else { 0 })
+}
+
+// Whether no outcome's lower bound is above its probability in `truth`.
+pub spec fn Odds.understates(self, truth: Odds<T>) -> Bool {
+  every outcome: T {
+    @weight_of(outcome) * truth.whole.value() <= truth.weight_of(outcome) * @whole.value()
+  }
 }

@@ -1,5 +1,5 @@
 // This file is only here for its proofs, which are about what a caller sees through several calls.
-part truth, proofs/pruning, proofs/ratios
+part conditional, truth, proofs/pruning, proofs/ratios
 
 import big { Nat }
 import ./account {
@@ -8,7 +8,9 @@ import ./account {
 }
 import ./dice { Dice, are_weights }
 import ./die { Die }
-import ./distribution { Bounds, Odds, are_apart, covers_leads, is_furthest_apart, lead }
+import ./distribution {
+  Bounds, ImpossibleCondition, Odds, are_apart, covers_leads, is_furthest_apart, lead,
+}
 import ./fraction { Fraction, ratios_compare }
 import ./odds { Budget, Exploration }
 import ./probe { Roll }
