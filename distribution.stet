@@ -1,5 +1,5 @@
 // What's known about the probability of each outcome, of a function or of a target.
-part condition, drawing, verdict
+part condition, drawing, verdict, proofs/groups
 
 import big { Nat }
 import sha256 { Sha256 }

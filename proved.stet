@@ -9,7 +9,8 @@ import ./account {
 import ./dice { Dice, are_weights }
 import ./die { Die }
 import ./distribution {
-  Bounds, ImpossibleCondition, Odds, are_apart, covers_leads, is_furthest_apart, lead,
+  Bounds, ImpossibleCondition, Odds, are_apart, covers_leads, groups_are_understated,
+  is_furthest_apart, lead, others_have_the_rest, weights_split,
 }
 import ./fraction { Fraction, ratios_compare }
 import ./odds { Budget, Exploration }

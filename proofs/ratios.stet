@@ -95,3 +95,21 @@ proof fn excess_of_ratios(
   denominators = upper.denominator.value() * lower.denominator.value() * margin.denominator.value()
   prove excess(upper, lower, margin) * whole == (a - b - c) * denominators
 }
+
+// A smaller part of a larger group is a smaller share of it. The first three are out of one whole,
+// and the rest out of another.
+proof fn ratios_divide(part: Int, group: Int, whole: Int, larger: Int, fewer: Int, other: Int) {
+  require part >= 0, group >= 0, whole > 0, larger >= 0, fewer >= 0, other > 0
+  require part * other <= larger * whole, fewer * whole <= group * other
+  claim part * fewer <= larger * group
+
+  scaled_up(part * other, larger * whole, fewer)
+  scaled_up(fewer * whole, group * other, larger)
+  prove part * fewer * other <= larger * group * other
+}
+
+// The smaller of two parts leaves the larger rest.
+proof fn rests_compare(part: Int, rest: Int, whole: Int, larger: Int, left: Int, other: Int) {
+  require part + rest == whole, larger + left == other, part * other <= larger * whole
+  claim left * whole <= rest * other
+}

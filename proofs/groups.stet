@@ -1,0 +1,82 @@
+// Lemmas about the weight of a group of outcomes.
+part of distribution
+
+// Each outcome either passes or doesn't.
+internal proof fn weights_split(odds: Odds<Int>, passes: fn(Int) -> Bool) {
+  claim odds.weight_where(passes) + odds.weight_where(outcome => not passes(outcome))
+    == odds.whole.value() - odds.remainder.value()
+}
+
+internal proof fn others_have_the_rest(odds: Odds<Int>, outcome: Int) {
+  claim odds.weight_of(outcome) + odds.weight_where(other => other != outcome)
+    == odds.whole.value() - odds.remainder.value()
+
+  weights_split(odds, other => other == outcome)
+  weight_of_one(odds, outcome)
+}
+
+proof fn weight_of_one(odds: Odds<Int>, outcome: Int) {
+  claim odds.weight_where(other => other == outcome) == odds.weight_of(outcome)
+
+  if odds.weights.position(outcome) is some(at) {
+    sum_differs_at(
+      odds.entries(),
+      at,
+      entry => if entry.key == outcome { entry.value.value() } else { 0 },
+      _ => 0,
+    )
+  }
+}
+
+// If each outcome is understated, so is any group of them.
+internal proof fn groups_are_understated(
+  known: Odds<Int>,
+  truth: Odds<Int>,
+  passes: fn(Int) -> Bool,
+) {
+  require known.understates(truth)
+  claim known.weight_where(passes) * truth.whole.value()
+    <= truth.weight_where(passes) * known.whole.value()
+
+  first_are_understated(known, truth, passes, known.weights.size)
+  prove known.entries()[..known.weights.size] == known.entries()
+  spec listed = truth.weight_where(
+    outcome => passes(outcome) and known.is_among_first(known.weights.size, outcome)
+  )
+  prove listed <= truth.weight_where(passes)
+}
+
+proof fn first_are_understated(
+  known: Odds<Int>,
+  truth: Odds<Int>,
+  passes: fn(Int) -> Bool,
+  count: Int,
+) {
+  require known.understates(truth), 0 <= count <= known.weights.size
+  decreases count
+  claim known.entries()[..count]
+        .sum(entry => if passes(entry.key) { entry.value.value() } else { 0 })
+      * truth.whole.value()
+    <= truth.weight_where(outcome => passes(outcome) and known.is_among_first(count, outcome))
+      * known.whole.value()
+
+  if count > 0 {
+    last = known.entries()[count - 1].key
+    first_are_understated(known, truth, passes, count - 1)
+    weight_of_one(truth, last)
+    prove known.weight_of(last) == known.entries()[count - 1].value.value()
+    prove every outcome: Int {
+      known.is_among_first(count, outcome)
+        == (known.is_among_first(count - 1, outcome) or outcome == last)
+    }
+
+    prove not known.is_among_first(count - 1, last)
+    prove truth.weight_where(outcome => passes(outcome) and known.is_among_first(count, outcome))
+      == truth.weight_where(outcome => passes(outcome) and known.is_among_first(count - 1, outcome))
+        + if passes(last) { truth.weight_of(last) } else { 0 }
+  }
+}
+
+spec fn Odds.is_among_first(self, count: Int, outcome: T) -> Bool {
+  @weights.position(outcome) is some(at) and at < count
+}
