@@ -96,7 +96,6 @@ pub proof fn search_understates(found: Exploration<Int>, plan: Plan, truth: Odds
     found.odds.weight_of(outcome) * whole <= truth.weight_of(outcome) * searched
   } by {
     runs_fit(plan, found.runs, outcome, whole, searched)
-    scaled_up(chance(plan, outcome, whole), truth.weight_of(outcome), searched)
   }
 }
 
@@ -159,7 +158,6 @@ pub proof fn understated_is_within_bounds(
 
   groups_are_understated(known, truth, other => other != outcome)
   others_have_the_rest(known, outcome)
-  others_have_the_rest(truth, outcome)
   (least, exact) = (known.weight_of(outcome), truth.weight_of(outcome))
   (mine, theirs) = (known.whole.value(), truth.whole.value())
   most = least + known.remainder.value()
@@ -167,10 +165,7 @@ pub proof fn understated_is_within_bounds(
   // The outcome has at least its own weight, and at most all that the others' weights leave.
   others = truth.weight_where(other => other != outcome)
   rests_compare(mine - most, most, mine, others, theirs - others, theirs)
-  scaled_up(exact, theirs - others, mine)
   prove least * theirs <= exact * mine <= most * theirs
-  ratios_compare(probability, exact, theirs, bounds.low, least, mine)
-  ratios_compare(bounds.high, most, mine, probability, exact, theirs)
 }
 
 // A draw from them gives each face no more than its true probability, as `leads_to` asks of the
@@ -178,13 +173,4 @@ pub proof fn understated_is_within_bounds(
 pub proof fn understated_can_be_drawn(known: Odds<Int>, truth: Odds<Int>, die: Die, face: Int) {
   require known.understates(truth), die.is_draw_from(known), 0 <= face < die.sides()
   claim is_at_least(truth.weight_of(known.outcome_at(face)), truth.whole.value(), die, face)
-
-  outcome = known.outcome_at(face)
-  prove known.face_weight(face) * truth.whole.value()
-    <= truth.weight_of(outcome) * known.whole.value()
-  scaled_up(
-    known.face_weight(face) * truth.whole.value(),
-    truth.weight_of(outcome) * known.whole.value(),
-    die.whole_weight(),
-  )
 }

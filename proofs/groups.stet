@@ -12,20 +12,10 @@ internal proof fn others_have_the_rest(odds: Odds<Int>, outcome: Int) {
     == odds.whole.value() - odds.remainder.value()
 
   weights_split(odds, other => other == outcome)
-  weight_of_one(odds, outcome)
 }
 
 proof fn weight_of_one(odds: Odds<Int>, outcome: Int) {
   claim odds.weight_where(other => other == outcome) == odds.weight_of(outcome)
-
-  if odds.weights.position(outcome) is some(at) {
-    sum_differs_at(
-      odds.entries(),
-      at,
-      entry => if entry.key == outcome { entry.value.value() } else { 0 },
-      _ => 0,
-    )
-  }
 }
 
 // If each outcome is understated, so is any group of them.
@@ -39,7 +29,6 @@ internal proof fn groups_are_understated(
     <= truth.weight_where(passes) * known.whole.value()
 
   first_are_understated(known, truth, passes, known.weights.size)
-  prove known.entries()[..known.weights.size] == known.entries()
   spec listed = truth.weight_where(
     outcome => passes(outcome) and known.is_among_first(known.weights.size, outcome)
   )

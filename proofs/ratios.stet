@@ -102,10 +102,6 @@ proof fn ratios_divide(part: Int, group: Int, whole: Int, larger: Int, fewer: In
   require part >= 0, group >= 0, whole > 0, larger >= 0, fewer >= 0, other > 0
   require part * other <= larger * whole, fewer * whole <= group * other
   claim part * fewer <= larger * group
-
-  scaled_up(part * other, larger * whole, fewer)
-  scaled_up(fewer * whole, group * other, larger)
-  prove part * fewer * other <= larger * group * other
 }
 
 // The smaller of two parts leaves the larger rest.
