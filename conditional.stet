@@ -45,6 +45,10 @@ pub fn in_turn_and_together(
   second: Set<Int>,
 ) -> (Odds<Int>?, Odds<Int>?) {
   claim (result.0 is none) == (result.1 is none)
+  claim if result.1 is none {
+    every outcome in first { not second.has(outcome) or source.weight_of(outcome) == 0 }
+  }
+
   claim if result.0 is some(in_turn) and result.1 is some(together) {
     in_turn.entries() == together.entries()
       and in_turn.whole.value() == together.whole.value()
