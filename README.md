@@ -61,6 +61,18 @@ Console.print("{sum.bounds(35)}")  // 7631/104976
 - **A stage's outcome has to hold all that later stages depend on.** If a bonus depends on the last die, return the sum and that die together. Each draw is independent, like a new call of the function, so draw once to get both.
 - **A draw from unfinished odds** gives each outcome its lower bound, and the rest stays unexplored in the new search too. A search or a replay allows that. Real dice fail with `UnfinishedOdds`, before they roll.
 
+## Conditions
+`given` keeps the outcomes that pass a test, and returns their odds once it's known to hold. It doesn't run your function again. Here is how often a player who wins anything from those chests wins twice:
+
+```stet
+winners = chests.odds.given(prizes => prizes >= 1)
+Console.print("{winners.bounds(2)}")  // 1491/248503
+```
+
+- **The new odds are like any others,** so you can compare them, draw from them or put a further condition on them. They list the outcomes that pass in their old order, including any of weight 0.
+- **A condition that can never hold** fails with `ImpossibleCondition`. A failure of the condition's own reaches you as it is.
+- **Unfinished odds stay unfinished,** since any of the remainder may pass. It's a larger part of what's left, so a rare condition gets wide bounds. They never refuse a condition: if nothing that was seen passes, every outcome gets the bounds 0 to 1.
+
 ## Calls
 | Call | What it does |
 |-|-|
@@ -72,7 +84,8 @@ Console.print("{sum.bounds(35)}")  // 7631/104976
 | `found.odds.outcomes()` | Lists the outcomes that were seen. |
 | `found.odds.probability(outcome)` | Returns an exact `Fraction`, or none if something is unexplored. |
 | `found.odds.bounds(outcome)` | Returns a `low` and a `high`, even for an outcome that wasn't seen. |
-| `found.odds.unexplored()` | Returns the probability of all that wasn't followed to its end. |
+| `found.odds.unexplored()` | Returns the probability of all that wasn't followed to its end. Given a condition, it's the most that this can be. |
+| `found.odds.given(condition)` | Returns the odds given that a yes-or-no test of the outcome holds. It works on a target too. |
 | `found.example(outcome)` | Returns the most probable sequence within `max_rolls` that leads to an outcome. Each roll counts from 0. |
 | `found.effort` | Says how many sequences were tried, and which limits were hit, including an unfinished draw. |
 | `odds.replay(rolls, function)` | Runs the function once on those rolls. |
@@ -122,6 +135,13 @@ A pick reads its whole list in each run, and a draw doesn't, so for thousands of
 - The limit in `:undecided` is the furthest apart that the bounds allow any one outcome's probabilities to be, counting an outcome that neither side has seen. So any probabilities within an outcome's bounds are at most that far apart, and the limit is never above 1.
 - The verdict is `:matches` exactly when nothing is unexplored on either side and all of the probabilities are equal.
 
+**A condition** that doesn't fail, and whose answer depends on nothing but the outcome
+- The new odds list just the outcomes that pass, in their old order, and no other is ever drawn from them.
+- Each of those has its old probability, divided by that of all that pass plus the remainder. The remainder is divided by the same, so they still add up to exactly one.
+- It's refused exactly when nothing is unexplored and no outcome that passes can happen.
+- Two conditions, one after the other, give the same odds as one that asks for both, or else both ways are refused.
+- **The true probability, given the condition, lies within the new bounds,** through any number of conditions, and a later stage may draw from them. conditional.stet proves each step of that, for the same finite trees of rolls.
+
 **The parts**
 - A target that's accepted has the probabilities that it was given. `Odds.uniform` and `Odds.weighted` accept just the lists that have no repeat, no negative weight, and some weight.
 - `dice.between` stays within its range. On dice that are loaded to give any one face, it rolls a single die with a face for each number, and returns `low` plus the face.
@@ -145,6 +165,7 @@ A panic reports any of these, and the proofs rely on that.
 - **Stopping a function that catches failures,** whether it catches some of them or does so at each level of a recursion.
 - **Noticing unrepeatable functions.** Generated functions misbehave at any run and any roll, and the search has to report the first contradiction, and report none if there was none. Some of them also fail on certain rolls, and that has to be seen twice before it's passed on. The last check of the examples is tried on sequences of up to 1,000 rolls.
 - **That a list of orders is complete, and is refused just when it's over the limit.** Short lists are compared with a plain model, and long ones are counted by factorials.
+- That a condition is asked once about each outcome, and that its own failure is passed on.
 - `replay`, which targets `Odds.exactly` refuses, and the reason that's given for any refusal.
 - That differences are listed once each with the widest first, and that a fraction is in lowest terms, which `==` relies on.
 - `Fraction.to_float`, and all printed text, including that bounds are rounded outward.

@@ -51,14 +51,15 @@ internal fn Odds.of_weights(
 }
 
 // Returns the outcomes that a search found, in the order it found them, or those that a target
-// lists.
+// lists. A condition leaves those that pass it.
 pub fn Odds.outcomes(self) -> List<T> {
   claim result.sum(outcome => @weight_of(outcome)) + @remainder.value() == @whole.value()
 
   @weights.keys()
 }
 
-// Returns the probability of the sequences of rolls that weren't followed to their end.
+// Returns the probability of the sequences of rolls that weren't followed to their end. Given a
+// condition, it's the most that they can have.
 pub fn Odds.unexplored(self) -> Fraction {
   claim result.is_ratio(@remainder.value(), @whole.value())
 
