@@ -121,13 +121,18 @@ A pick reads its whole list in each run, and a draw doesn't, so for thousands of
 
 ## What's proved
 **The search,** with any mix of rolls
-- The probabilities of the listed outcomes and the unexplored remainder add up to exactly one. The remainder is added up from the sequences that are still open, and not found by subtraction from one. A sequence that reaches a weighted roll counts as open, less the faces that the search has opened.
+- The probabilities of the listed outcomes and the unexplored remainder add up to exactly one. The remainder is added up from the unfinished sequences, and not found by subtraction from one.
 - An outcome's lower bound is the sum of the probabilities of the counted runs that ended with it, and its upper bound is that plus the remainder. No two of those runs have the same rolls.
 - **The true probability lies within the bounds, whatever the budget,** for any function that does on those rolls what it was seen to do. truth.stet states this of a finite tree of rolls. A loop is unrolled to any depth, and the step from there to its limit isn't part of the proof.
-- That allows for a draw whose outcomes are truly more probable than their lower bounds, or that has outcomes which weren't seen. A search's odds are proved to make such a draw, so the bounds hold through any number of stages.
-- A search gives each face of a pick or a draw the probability that it was given, and a run only follows a sequence while each roll is the same as the one that was recorded. A search knows odds that it has already drawn from by the SHA-256 of their weights, and it's assumed that no two have the same.
+- The bounds still hold when a function draws from an earlier search's odds, even unfinished ones, through any number of stages.
+- A search gives each face of a pick the probability of its weight, and each face of a draw its outcome's lower bound.
+- A run only follows a sequence while each roll is the same as the one that was recorded.
 - A run is only counted once the function has been run again on the same rolls, has used them all, and has returned the same outcome.
 - An outcome has an example exactly when a counted run ended with it, and the example is the rolls of such a run.
+
+Wherever these rules involve a draw, they rest on two things that are only tested:
+- `dice.draw` returns the outcome that belongs to the face it rolled. That goes for real dice too.
+- A search doesn't mistake new odds for ones that it has already drawn from. It tells them apart by the SHA-256 of their weights.
 
 **The verdict**
 - An outcome is listed as biased exactly when its bounds and the target's have no value in common.
@@ -137,19 +142,19 @@ A pick reads its whole list in each run, and a draw doesn't, so for thousands of
 
 **A condition** that doesn't fail, and whose answer depends on nothing but the outcome
 - The new odds list just the outcomes that pass, in their old order, and no other is ever drawn from them.
-- Each of those has its old probability, divided by that of all that pass plus the remainder. The remainder is divided by the same, so they still add up to exactly one.
+- Each one's lower bound, and the remainder, are divided by the most that the condition's probability can be. That's the lower bounds of all that pass, plus the remainder. So they still add up to exactly one.
 - It's refused exactly when nothing is unexplored and no outcome that passes can happen.
 - Two conditions, one after the other, give the same odds as one that asks for both, or else both ways are refused.
 - **The true probability, given the condition, lies within the new bounds,** through any number of conditions, and a later stage may draw from them. conditional.stet proves each step of that, for the same finite trees of rolls.
 
 **The parts**
 - A target that's accepted has the probabilities that it was given. `Odds.uniform` and `Odds.weighted` accept just the lists that have no repeat, no negative weight, and some weight.
-- `dice.between` stays within its range. On dice that are loaded to give any one face, it rolls a single die with a face for each number, and returns `low` plus the face.
-- A chance, a pick or a draw never lands on a face of weight 0.
-- On a source that only has plain rolls, each of them rolls a single die with a side for each unit of weight, and each face gets as many sides as its weight. That's for a total that fits in an Int, and larger ones are only tested. A draw there is refused just when its odds are unfinished, and then nothing is rolled.
+- `dice.between` stays within its range. It rolls a single die with a face for each number, and returns `low` plus the face.
+- A chance, a pick or a draw never lands on a face of weight 0. For a draw in a search, that's checked on every call.
+- On real dice, if the weights' total fits in an Int, each of them rolls a single die on which each face gets as many sides as its weight. Such a draw is refused just when its odds are unfinished, and then nothing is rolled. The odds of a long search or a retry loop usually have a larger total, which this doesn't cover.
 - Adding, subtracting, multiplying and comparing fractions give the exact answers, and so does `Bounds.has`.
 
-The proofs are checked with Int or a list of Ints as the outcome's type, and those of the search with the functions that this package explores. They cover calls that return, and assume the claims of `big`, `random` and std. They'd allow a search that gave up early with wide bounds, so how far it gets is only tested.
+The proofs are checked with Int or a list of Ints as the outcome's type, those of the search with the functions that this package explores, and those about which die is rolled with dice that can be set to any face. They cover calls that return, and assume the claims of `big`, `random` and std. They'd allow a search that gave up early with wide bounds, so how far it gets is only tested.
 
 ## What's checked on every call
 A panic reports any of these, and the proofs rely on that.
