@@ -52,3 +52,41 @@ Three slips were put into a scratch copy, and all 219 claims were still proved. 
 - Real dice refuse exact odds whose total needs more than 64 bits.
 
 No test has real dice refuse unfinished odds with a total that large, as a retry loop's are. They did so when it was tried here.
+
+## 2027-01-07, of 0c847c2
+A second review, of what the first didn't try. No wrong answer was found for a repeatable function. Two more kinds of search cost far more than they should.
+
+**Tried**
+- 52,597 generated cases against Python, which all agreed: printed bounds, `to_float` and arithmetic near powers of two and ten, `orderings` at its limit, `Odds.exactly` and its wrong totals, and real draws whose rolls lie on the edge between two faces, with totals of thousands of bits.
+- A separate program that gets the package by `stet add`, with odds as constants, searches in `tasks.map`, and a source of its own that already has a `pick` and a `between`. Such a program was proved with ten types of outcome, and released with one.
+- Hidden state of everyday kinds, such as a cached roll, a deck that's shuffled in place and a counter, and a sort whose comparison rolls.
+- Thousands of stages, a raised `max_rolls`, rerolls from weighted tables, picks from 50,000 weights, and many rare chances in a row.
+
+### Bugs
+Both are on the default budget, in an optimized build, with up to three runs sharing four cores. The probabilities that were compared with Python's are right.
+
+**1. Counting the prizes in 2,000 chests, in stages, takes seven minutes.**
+```stet
+var prizes = Odds.uniform([0])
+for _ in 0..2_000 {
+  prizes = odds.explore((edit dice) => dice.draw(prizes) + Int(dice.chance_of(6, 1_000))).odds
+}
+```
+- **Right:** seconds. These are README.md's chests, with the staging that it recommends for a long sum. No stage has more than 6,001 sequences, or more than two rolls in one. A plain Python loop over every outcome and face of every stage gets the exact odds in 3.6 s.
+- **Seen:** 436 s, without printing a report. 1,000 chests take 38 s, against Python's 0.6 s. README.md's sum of dice takes 65 s for 1,000 dice and 236 s for 1,500, against 6 s and 12 s.
+
+**2. Counting failures among 1,000 parts, each with its own chance, takes 12 GB.**
+```stet
+found = odds.explore((edit dice) => {
+  var failed = 0
+  for part in 1..=1_000 { failed += Int(dice.chance_of(part, 1_000_000)) }
+  failed
+})
+```
+- **Right:** bounds within about 1 GB, since the default budget is all that protects a user from a function that's too large. The result has three outcomes, with fractions of about 18,000 bits. With a chance of 501 for every part, the same budget and fractions as long take 12 s and 67 MB. README.md warns that long sequences take time, but not that they take memory.
+- **Seen:** 77 s and 12.1 GB. When limited to 7 GB, the same search with chances out of 100,000 ended the program with "ran out of memory", and gave no bounds.
+
+### For the owner to decide
+- **A pity counter goes unnoticed, and the function "matches exactly".** Keep `misses` outside the function, return `dice.chance_of(6, 1_000) or misses >= 9`, and reset `misses` on a win. The search says 3/500, exact after 3 sequences, though the function wins about 10% of the time in use. README.md says that a rare difference can go unseen, but this one comes up on every tenth call. A small search just doesn't run the function that often.
+- **Raising `max_rolls` makes a report take minutes.** Count the tries until `dice.chance_of(1, 1_000)`. The default leaves 0.368 unexplored, so set `max_rolls: 10_000`. The search takes 11 s, and its report 155 s, though it only shows 12 digits of each bound, which Python works out in 1 s. At 15 ms a line, that's within README.md's "milliseconds".
+- **An outcome of `()` can stop a caller's own proof.** In a program that has its own `Dice`, and explores `{ _ = dice.below(6) }`, `stet prove` reaches its limit at ledger.stet:329. Few users would explore a function that returns nothing.
