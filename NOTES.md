@@ -1,8 +1,5 @@
 # Notes
 
-## Open questions about the spec
-- What should a condition do with unfinished odds? The ticket only has exact ones. Rule 2 outranks "each has the probability", so the new odds are unfinished too, with bounds that allow for any of the remainder passing. If nothing that was seen passes, the condition isn't refused, since it may still hold, and every outcome gets the bounds 0 to 1.
-
 ## Rules that must always hold
 1. The probabilities of my outcomes and the unexplored remainder add up to exactly one, with any mix of rolls.
 2. An outcome's true probability is never outside the bounds that I'm given, whatever the budget, and through any number of stages and conditions.
@@ -15,6 +12,7 @@
 9. On any fair source of plain rolls, a chance, a pick or a draw that's accepted has exactly the odds that a search gives it, and never lands on a face of weight 0.
 10. An outcome that doesn't pass a condition is never listed in the new odds, or drawn from them.
 11. Two conditions, one after the other, give the same odds as one that asks for both.
+12. Given a condition, unfinished odds stay unfinished and never refuse it, and an outcome that doesn't pass has the bounds of any other that isn't listed.
 
 ## Other rules
 - Two functions are called different when one outcome's bounds have nothing in common. A bound that's only touched counts as met. Outcomes are judged one at a time, so two unfinished searches can be undecided though they can't be equal.
@@ -28,7 +26,7 @@
 - A source that only has plain rolls is real dice, even if it passes them on to a search. It gets one die with a side for each unit of weight, or 256-sided dice if that's more sides than an Int can count. The weights aren't reduced first, so 1, 2 and 2, 4 ask it for different dice.
 - Outcomes are listed in the order found. Differences are listed with the widest gap first.
 - A target is refused if it lists an outcome twice, has a negative weight or no weight at all, or has fractions that don't add up to one. An outcome that it leaves out has the probability 0.
-- A condition is asked once about each listed outcome, in order, including those of weight 0. Its first failure ends the call. It's never asked about an outcome that isn't listed, so unfinished odds give one that doesn't pass the same bounds as any other that they don't list.
+- A condition is asked once about each listed outcome, in order, including those of weight 0. Its first failure ends the call. It's never asked about an outcome that isn't listed.
 - A function that catches the failure of its dice, in a search or a replay, gets 1,000 random rolls, then 1,000 failures, then 2,000 rolls, 4,000 failures and so on. Those don't count toward the budget. A draw from odds that have no outcome fails every time.
 - `replay` fails with `WrongRolls` if there are too few rolls or too many, or if one isn't on its die, as a face of weight 0 isn't. If the function fails by itself first, that failure is passed on, even with rolls left over.
 - Printed bounds are rounded outward to 12 digits, a gap down to 3, and a remainder up to 3. An exact probability whose denominator needs more than 64 bits is printed as "about" a decimal.

@@ -138,6 +138,22 @@ test "a condition that only unexplored rolls could meet isn't called impossible"
   expect high.compare_to(Odds.uniform([6, 7])) == :undecided(Fraction(1))
 }
 
+test "a retry loop doesn't refuse a condition, even one that it can never meet" {
+  found = odds.explore(
+    (edit dice) => {
+      loop {
+        face = dice.between(1, 8)
+        if face <= 6 { return face }
+      }
+    },
+    Budget { max_sequences: 10_000 },
+  )
+
+  seven = found.odds.given(face => face == 7)
+  expect seven.outcomes().is_empty()
+  expect seven.bounds(each(7, 1)) == Bounds { low: Fraction(0), high: Fraction(1) }
+}
+
 // Odds whose last weight is unexplored, since the search stops before that face's second roll.
 fn with_remainder(weights: [u8], rest: u8) -> Odds<Int> {
   faces = weights.map(weight => Int(weight)) + [Int(rest)]
