@@ -13,10 +13,11 @@
 10. An outcome that doesn't pass a condition is never listed in the new odds, or drawn from them.
 11. Two conditions, one after the other, give the same odds as one that asks for both.
 12. Given a condition, unfinished odds stay unfinished and never refuse it, and an outcome that doesn't pass has the bounds of any other that isn't listed.
+13. Before a search returns, the example of each of its first ten outcomes is run 100 times in a row, at no cost to my budget. If my function differs within those runs, I get no odds.
 
 ## Other rules
 - Two functions are called different when one outcome's bounds have nothing in common. A bound that's only touched counts as met. Outcomes are judged one at a time, so two unfinished searches can be undecided though they can't be equal.
-- Each finished sequence is run twice, and each outcome's example once more at the end.
+- Each finished sequence is run twice, and each outcome's example once more at the end. The streaks of 100 runs come after that.
 - A function's own repeatable failure ends the search, and isn't an outcome. A run that fails is repeated once, at no cost to the budget. If it fails again after the same rolls, the first failure reaches the caller, and the two aren't compared. Anything else is unrepeatable.
 - A function that can't be stopped doesn't panic. It runs until it ends by itself, as README.md warns.
 - Equally probable sequences are tried in the order in which their last die was reached, from its lowest face, so a search always gives the same results.

@@ -114,7 +114,8 @@ A pick reads its whole list in each run, and a draw doesn't, so for thousands of
 
 ## Your function
 - **Its outcome has to work as a Map's key.** Turn a float into a number or a category first.
-- **It must depend on nothing but its rolls.** Otherwise `explore` fails with `Unrepeatable`, which has the rolls after which two runs differed. Each sequence that finishes or fails is run twice to look for that, but a rare difference can go unseen.
+- **It must depend on nothing but its rolls.** Otherwise `explore` fails with `Unrepeatable`, which has the rolls after which two runs differed. Each sequence that finishes or fails is run twice to look for that. Before a search returns, it also runs the example of each of its first ten outcomes 100 times in a row, at no cost to the budget.
+- **No search can notice all hidden state.** A change that takes more than those 100 runs, or a streak of a later outcome, can go unseen, and then the odds are wrong. So keep a count such as a pity counter inside the function: have it try until it wins, and return the number of tries.
 - **It's stopped by a failure.** A roll that the search hasn't chosen yet fails with `RunStopped`, so most runs end early. If your function catches that, the rest of its run is ignored, and gets random rolls and more failures until it ends. A loop that catches every failure can't be stopped, so it has to end by itself, whatever the budget.
 - **Its own failure ends the search,** and reaches the caller of `explore` if the same rolls fail a second time. To count a failure, catch it by its type, as in `catch Rejected(_) { … }`, and return it as an outcome.
 - **It can only be stopped when it rolls.** A loop that never rolls hangs the search, and a panic ends it. `dice.below(0)` panics. So does a chance with `n` below 1 or `k` outside 0 to `n`, and a pick with a negative weight or no positive one.
@@ -168,7 +169,7 @@ A panic reports any of these, and the proofs rely on that.
 - **The same for weighted rolls,** on generated processes of three stages that loop, mix every kind of roll and draw from unfinished odds. That covers the limits that an effort records, and that rolls with the same probabilities count as the same.
 - **Real dice, when a total is too large for an Int.** Their plain rolls are searched to within 1e-23, and the weights have to lie within those bounds.
 - **Stopping a function that catches failures,** whether it catches some of them or does so at each level of a recursion.
-- **Noticing unrepeatable functions.** Generated functions misbehave at any run and any roll, and the search has to report the first contradiction, and report none if there was none. Some of them also fail on certain rolls, and that has to be seen twice before it's passed on. The last check of the examples is tried on sequences of up to 1,000 rolls.
+- **Noticing unrepeatable functions.** Generated functions misbehave at any run and any roll, and the search has to report the first contradiction, and report none if there was none. Some of them also fail on certain rolls, and that has to be seen twice before it's passed on. The last check of the examples is tried on sequences of up to 1,000 rolls, and the streaks on functions that change after up to 100 runs in a row.
 - **That a list of orders is complete, and is refused just when it's over the limit.** Short lists are compared with a plain model, and long ones are counted by factorials.
 - That a condition is asked once about each outcome, and that its own failure is passed on.
 - `replay`, which targets `Odds.exactly` refuses, and the reason that's given for any refusal.

@@ -129,11 +129,7 @@ internal fn explore<T: Key + Copy + Owned, E>(
 
   var search = Search<T> { budget, ledger: Ledger.new() }
   search.try_all(function)
-
-  // A function whose hidden state changes slowly can pass the check that follows each run.
-  for outcome, sequence in search.examples {
-    confirm(search.tree.rolls(sequence), search.catalog, outcome, function)
-  }
+  search.check_examples(function)
 
   Exploration {
     odds: search.ledger.odds(),
@@ -141,6 +137,24 @@ internal fn explore<T: Key + Copy + Owned, E>(
     examples: take search.examples,
     tree: take search.tree,
     runs: search.runs,
+  }
+}
+
+// How many of the first outcomes have their example run in a streak, and how long a streak is.
+const streak_outcomes = 10
+const streak_runs = 100
+
+fn Search.check_examples<T: Key + Copy + Owned, E>(
+  self,
+  function: fn(edit Probe) -> T fails RunStopped | E,
+) fails Unrepeatable {
+  // A function whose hidden state changes slowly can pass the check that follows each run.
+  for outcome, sequence in @examples { confirm(@tree.rolls(sequence), @catalog, outcome, function) }
+
+  // A count such as that of misses in a row is reset by other outcomes, so only a streak shows it.
+  for at in 0..min(@examples.size, streak_outcomes) {
+    script = @tree.rolls(@examples.value_at(at))
+    for _ in 0..streak_runs { confirm(script, @catalog, @examples.key_at(at), function) }
   }
 }
 

@@ -57,7 +57,7 @@ fn check_against_model(plan: Plan, budget: Budget) {
   tried = Set.of(runs).keys().map(rolls => allowed.filter(path => path.rolls == rolls)[0])
   best = allowed.map(path => path.one_in).sorted()
   expect tried.map(path => path.one_in) == best.first_items(budget.max_sequences)
-  expect runs.size <= 3 * tried.size
+  expect runs.size <= 3 * tried.size + 100 * found.odds.outcomes().size
   expect found.effort == Effort {
     sequences: tried.size,
     hit_max_sequences: tried.size < allowed.size,

@@ -1,6 +1,7 @@
 // Searches functions that keep a count between calls, and so have no odds of their own.
 import odds { Behavior, Budget, Dice, Effort, Fraction, Unrepeatable }
 import random
+import ./machines { last_runs }
 
 // Wins on a chance in 1,000, or else once it has missed `pity` times in a row.
 fn pull(edit dice: any Dice, edit misses: Int, wins: Int, pity: Int) -> Bool {
@@ -78,4 +79,20 @@ test "a function that changes within 100 runs of one of its first ten examples g
   }, budget) fails Unrepeatable(problem)
     and problem.rolls == honest.example(outcome)
     and (problem.first, problem.second) == (:returned, second)
+}
+
+test "only the first ten examples are run in a streak, at no cost to the budget" {
+  sides = each(1, 9, 10, 11, 30)
+  var runs = List<List<Int>>()
+  found = odds.explore(
+    (edit dice) => {
+      face = dice.below(sides)
+      runs.push([face])
+      face
+    },
+    Budget { max_sequences: 1 + sides },
+  )
+
+  expect found.effort == Effort { sequences: 1 + sides }
+  expect runs[2 * sides..] == last_runs(List.filled_by(sides, face => [face].list()))
 }

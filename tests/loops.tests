@@ -1,7 +1,7 @@
 // Compares the search with a plain one, and with the true probabilities, on functions that loop.
 import odds { Budget, Dice, Effort, Fraction, Odds }
 import ./machines {
-  Band, Color, Machine, Shape, generated, run, sides_of, state_after, true_chance,
+  Band, Color, Machine, Shape, generated, last_runs, run, sides_of, state_after, true_chance,
 }
 
 data Path { rolls: List<Int>, chance: Fraction, at: Size }
@@ -40,7 +40,7 @@ fn check_against_model(machine: Machine, budget: Budget) {
     run(machine, edit dice, edit runs[runs.size - 1])
   }, budget)
 
-  // Each sequence is run once, each finished one again, and each example once more at the end.
+  // Each sequence is run once, each finished one again, and then the examples are checked.
   paths = plain_search(machine, budget)
   tried = paths.first_items(budget.max_sequences)
   var expected = List<List<Int>>(), examples = Map<Color, List<Int>>()
@@ -54,7 +54,7 @@ fn check_against_model(machine: Machine, budget: Budget) {
     }
   }
 
-  expect runs == expected + examples.values()
+  expect runs == expected + last_runs(examples.values())
   expect found.odds.outcomes() == examples.keys()
   expect found.effort == Effort {
     sequences: tried.size,

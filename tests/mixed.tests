@@ -5,7 +5,7 @@ import odds {
   Budget, Dice, Effort, Exploration, Fraction, ImpossibleCondition, Odds, Unrepeatable, WrongRolls,
 }
 import random
-import ./machines { Color, chance_of_goal }
+import ./machines { Color, chance_of_goal, last_runs }
 
 type Move = give(Color) | below(Int) | chance(Int, Int) | pick(List<Int>) | draw
 
@@ -134,7 +134,7 @@ fn search_and_check(stage: Stage, earlier: Odds<Color>, budget: Budget) -> Explo
     run(stage, earlier, edit dice, edit runs[runs.size - 1])
   }, budget)
 
-  // Each sequence is run once, each finished one again, and each example once more at the end.
+  // Each sequence is run once, each finished one again, and then the examples are checked.
   (tried, effort) = plain_search(stage, earlier, budget)
   var expected = List<List<Int>>(), examples = Map<Color, List<Int>>()
   var settled = List.filled(3, Fraction(0))
@@ -147,7 +147,7 @@ fn search_and_check(stage: Stage, earlier: Odds<Color>, budget: Budget) -> Explo
     }
   }
 
-  expect runs == expected + examples.values() and found.effort == effort
+  expect runs == expected + last_runs(examples.values()) and found.effort == effort
   expect found.odds.outcomes() == examples.keys()
   expect found.odds.is_exact() == (effort == Effort { sequences: tried.size })
   expect Color.all.map(color => found.odds.bounds(color).low) == settled
