@@ -1,0 +1,35 @@
+// Checks that a search's memory goes with the number of its sequences, however many different
+// denominators they have.
+import odds { Dice }
+import random
+import ./cost { peak_memory }
+import ./processes { raffle }
+
+// How many times more a search may take than one of as many sequences whose fractions are short.
+const most_growth = 3
+
+fn check(what: Str, baseline: Int) {
+  Console.print("{what} took {peak_memory()} MB, where short fractions take {baseline} MB")
+  if peak_memory() > baseline * most_growth { panic("that's too much") }
+}
+
+// Each has about 200,000 outcomes, which are then put through a condition and another stage.
+fn check_raffles(edit rng: random.Rng, baseline: Int) {
+  for (holders, prizes) in [(450, 2), (60, 3), (22, 4)] {
+    most = 1 << (20 + rng.below(20))
+    found = raffle(List.filled_by(holders, _ => 1 + rng.below(most)), prizes).odds
+    others = found.given(winners => winners[0] == 0)
+    if not odds.explore((edit dice) => dice.draw(others)[1]).odds.is_exact() {
+      panic("a draw from exact odds is exact")
+    }
+
+    check("a raffle of {prizes} prizes for {holders} holders", baseline)
+  }
+}
+
+fn main() {
+  _ = raffle(List.filled_by(60, at => at + 1), 3)
+  baseline = peak_memory()
+  var rng = random.new(1)
+  check_raffles(edit rng, baseline)
+}
