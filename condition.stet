@@ -41,13 +41,13 @@ pub fn Odds.given<T: Key + Copy + Owned, E>(self, condition: fn(T) -> Bool fails
   // Any of the remainder may pass, so all of it is kept. An outcome is least probable if it all
   // goes to others that pass, and most probable if it all goes to that one.
   var whole = copy @remainder
-  for _, weight in weights { whole = whole.add(weight) }
+  for _, weight in weights { whole = weight.plus(whole) }
   if whole.is_zero() { fail ImpossibleCondition {} }
   Odds.of_weights(weights, @remainder, whole)
 }
 
 // Each listed outcome and its weight, in order.
-pub spec fn Odds.entries(self) -> [MapEntry<T, Nat>] { @weights.entry_list() }
+pub spec fn Odds.entries(self) -> [MapEntry<T, Product>] { @weights.entry_list() }
 
 // The weight of all the outcomes that pass a test.
 pub spec fn Odds.weight_where(self, passes: fn(T) -> Bool) -> Int {

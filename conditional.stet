@@ -65,7 +65,7 @@ pub fn in_turn_and_together(
 }
 
 proof fn filters_combine(
-  entries: [MapEntry<Int, Nat>],
+  entries: [MapEntry<Int, Product>],
   first: Set<Int>,
   second: Set<Int>,
   both: Set<Int>,

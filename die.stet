@@ -3,6 +3,7 @@ import big { Nat }
 import ./dice { are_weights, total_of }
 import ./distribution { Digest, Odds }
 import ./fraction { Fraction }
+import ./product { Product }
 
 // Any roll whose faces are all equally likely is a plain die. A face's turn is its place in the
 // order that the search tries them.
@@ -20,7 +21,7 @@ type Weighted { weights: Weights, whole: Nat, order: List<Size>, is_unfinished: 
   claim if @weights is :picked(each) { are_weights(each) and @whole.value() == each.sum() }
 
 // A pick's weights are kept as Ints, since a search may meet a great many different lists.
-type Weights = picked(List<Int>) | drawn(Digest, List<Nat>)
+type Weights = picked(List<Int>) | drawn(Digest, List<Product>)
 
 internal fn Die.plain(sides: Int) -> Die {
   require sides >= 1
@@ -147,7 +148,7 @@ fn Weights.sides(self) -> Size {
 fn Weights.of(self, face: Int) -> Nat {
   match self {
     :picked(each) => Nat.from_u64(u64(each[face]))
-    :drawn(_, each) => each[face]
+    :drawn(_, each) => each[face].to_nat()
   }
 }
 

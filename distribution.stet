@@ -5,6 +5,7 @@ import big { Nat }
 import sha256 { Sha256 }
 import ./decimals { decimal, is_short }
 import ./fraction { Fraction, divide_exactly }
+import ./product { Product }
 
 // An outcome's probability is at least `low` and at most `high`.
 pub data Bounds { low: Fraction, high: Fraction }
@@ -27,8 +28,9 @@ pub Bounds is Shown {
 }
 
 // Every probability is kept as a weight out of `whole`, so that adding them up needs no division.
+// The whole may be far longer than any one denominator, so weights can share their long factors.
 pub type Odds<T: Key + Copy + Owned> {
-  weights: Map<T, Nat>,
+  weights: Map<T, Product>,
   internal readonly remainder: Nat,
   internal readonly whole: Nat,
   summary: Summary,
@@ -40,7 +42,7 @@ pub type Odds<T: Key + Copy + Owned> {
   claim total(@weights) + @remainder.value() == @whole.value()
 
 internal fn Odds.of_weights(
-  take weights: Map<T, Nat>,
+  take weights: Map<T, Product>,
   take remainder: Nat,
   take whole: Nat,
 ) -> Odds<T> {
@@ -78,9 +80,15 @@ pub fn Odds.is_exact(self) -> Bool {
 pub fn Odds.bounds(self, outcome: T) -> Bounds {
   claim @has_bounds(outcome, result)
 
-  weight = @weights.get(outcome) else Nat.zero()
-  low = Fraction.of(weight, @whole)
-  Bounds { low, high: if @is_exact() { low } else { Fraction.of(weight.add(@remainder), @whole) } }
+  weight = @weight(outcome)
+  low = weight.over(@whole)
+  Bounds { low, high: if @is_exact() { low } else { Fraction.of(weight.plus(@remainder), @whole) } }
+}
+
+fn Odds.weight(self, outcome: T) -> Product {
+  claim result.value() == @weight_of(outcome)
+
+  @weights.get(outcome) else Product.of(Nat.zero())
 }
 
 // Returns an outcome's exact probability, or none if some sequences are unexplored.
@@ -170,18 +178,18 @@ fn in_proportion<T: Key + Copy + Owned>(listed: [(T, Nat)]) -> Odds<T> fails Bad
     every pair in listed { result.weight_of(pair.0) == pair.1.value() }
   }
 
-  var weights = Map<T, Nat>(), whole = Nat.zero()
+  var weights = Map<T, Product>(), whole = Nat.zero()
   for at, (outcome, weight) in listed {
     invariant total(weights) == whole.value()
     invariant whole.value() == listed[..at].sum(pair => pair.1.value())
-    invariant every done in 0..at { weights.get(listed[done].0) == listed[done].1 }
+    invariant every done in 0..at { weights.get(listed[done].0) == Product.of(listed[done].1) }
     invariant every key, _ in weights {
       any done in 0..at { listed[done].0 == key }
     }
 
     // A repeat could be a slip, or be meant to count twice, and a guess would change the verdict.
     if weights.has(outcome) { fail :repeated(at) }
-    weights[outcome] = weight
+    weights[outcome] = Product.of(weight)
     whole = whole.add(weight)
   }
 
@@ -195,11 +203,11 @@ pub spec fn has_no_repeats<T: Key, W: Exact>(listed: [(T, W)]) -> Bool {
   }
 }
 
-internal spec fn total<T: Key>(weights: Map<T, Nat>) -> Int {
+internal spec fn total<T: Key>(weights: Map<T, Product>) -> Int {
   weights.values().sum(weight => weight.value())
 }
 
-internal spec fn weight_in<T: Key>(weights: Map<T, Nat>, outcome: T) -> Int {
+internal spec fn weight_in<T: Key>(weights: Map<T, Product>, outcome: T) -> Int {
   if weights.get(outcome) is some(weight) { weight.value() } else { 0 }
 }
 

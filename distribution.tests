@@ -50,7 +50,7 @@ test "stated probabilities are accepted just when they're a distribution" (
 }
 
 test "any outcome may get all of the remainder" {
-  weights = Map.of_pairs([(1, Nat.from_u64(2)), (2, Nat.from_u64(3))])
+  weights = Map.of_pairs([(1, Product.of(Nat.from_u64(2))), (2, Product.of(Nat.from_u64(3)))])
   partial = Odds.of_weights(weights, Nat.from_u64(1), Nat.from_u64(6))
   expect partial.unexplored() == Fraction(1, 6) and partial.probability(1) is none
   expect partial.bounds(1) == Bounds { low: Fraction(1, 3), high: Fraction(1, 2) }
@@ -67,9 +67,9 @@ test "bounds include both of their ends" {
 fn partial_odds(weights: [u64], remainder: u64) -> Odds<Int> {
   require remainder > 0 or weights.any(weight => weight > 0)
 
-  var found = Map<Int, Nat>()
+  var found = Map<Int, Product>()
   for outcome, weight in weights {
-    if weight > 0 { found[outcome] = Nat.from_u64(weight) }
+    if weight > 0 { found[outcome] = Product.of(Nat.from_u64(weight)) }
   }
 
   Odds.of_weights(found, Nat.from_u64(remainder), Nat.from_u64(weights.sum() + remainder))

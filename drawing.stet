@@ -15,7 +15,7 @@ internal type Digest = [u8; 32]
 
 const block_size = 32
 
-fn summarize<T: Key>(weights: Map<T, Nat>, whole: Nat) -> Summary {
+fn summarize<T: Key>(weights: Map<T, Product>, whole: Nat) -> Summary {
   claim result.fits(weights, whole)
 
   var starts = List<Nat>(), sum = Nat.zero()
@@ -27,27 +27,37 @@ fn summarize<T: Key>(weights: Map<T, Nat>, whole: Nat) -> Summary {
     }
 
     if face % block_size == 0 { starts.push(sum) }
-    sum = sum.add(weights.value_at(face))
+    sum = weights.value_at(face).plus(sum)
   }
 
   Summary { starts, digest: if is_even(weights, whole) { none } else { digest_of(weights, whole) } }
 }
 
 // Returns true if each outcome has an equal part of the whole.
-fn is_even<T: Key>(weights: Map<T, Nat>, whole: Nat) -> Bool {
+fn is_even<T: Key>(weights: Map<T, Product>, whole: Nat) -> Bool {
   claim if result { are_even(weights, whole) }
 
   if weights.is_empty() { return false }
   first = weights.value_at(0)
-  first.mul(Nat.from_u64(u64(weights.size))) == whole
-    and weights.all((_, weight) => weight == first)
+  first.to_nat().mul(Nat.from_u64(u64(weights.size))) == whole
+    and weights.all((_, weight) => weight.compare(first) == 0)
 }
 
-fn digest_of<T: Key>(weights: Map<T, Nat>, whole: Nat) -> Digest {
-  var hash = Sha256.new(), bytes = List<u8>()
+fn digest_of<T: Key>(weights: Map<T, Product>, whole: Nat) -> Digest {
+  var hash = Sha256.new(), bytes = List<u8>(), factors = Map<Frozen<Nat>, Size>()
   put_number(edit bytes, whole)
   for _, weight in weights {
-    put_number(edit bytes, weight)
+    put_number(edit bytes, weight.own)
+
+    // A shared factor is written once, and is known by its place from then on.
+    if weight.shared is some(long) {
+      known = factors.size
+      place = factors.get_or_insert(long, known + 1)
+      bytes.put_le64(u64(place))
+      if place > known { put_number(edit bytes, long.value) }
+    } else {
+      bytes.put_le64(0)
+    }
 
     // Hashing is much quicker in long pieces.
     if bytes.size >= 4_096 {
@@ -67,7 +77,7 @@ fn put_number(edit bytes: List<u8>, number: Nat) {
 internal fn Odds.digest(self) -> Digest? { @summary.digest }
 
 // Returns a copy of each face's weight.
-internal fn Odds.face_weights(self) -> List<Nat> {
+internal fn Odds.face_weights(self) -> List<Product> {
   claim result.size == @sides()
   claim every face, weight in result { weight.value() == @face_weight(face) }
 
@@ -107,7 +117,7 @@ internal fn Odds.face_at(self, point: Nat) -> Int {
   for face in block * block_size..@weights.size {
     invariant end.value() == weight_before(@weights, face) and end.value() <= point.value()
 
-    end = end.add(@weights.value_at(face))
+    end = @weights.value_at(face).plus(end)
     if point.compare(end) < 0 { return face }
   }
 
@@ -122,16 +132,16 @@ pub spec fn Odds.face_weight(self, face: Int) -> Int {
 // Where a face begins when the weights are laid end to end.
 internal spec fn Odds.face_start(self, face: Int) -> Int { weight_before(@weights, face) }
 
-spec fn weight_before<T: Key>(weights: Map<T, Nat>, face: Int) -> Int {
+spec fn weight_before<T: Key>(weights: Map<T, Product>, face: Int) -> Int {
   weights.values()[..face.clamp(0, weights.size)].sum(weight => weight.value())
 }
 
-spec fn Summary.fits<T: Key>(self, weights: Map<T, Nat>, whole: Nat) -> Bool {
+spec fn Summary.fits<T: Key>(self, weights: Map<T, Product>, whole: Nat) -> Bool {
   (every block, start in @starts { start.value() == weight_before(weights, block * block_size) })
     and (@digest is not none or are_even(weights, whole))
 }
 
-spec fn are_even<T: Key>(weights: Map<T, Nat>, whole: Nat) -> Bool {
+spec fn are_even<T: Key>(weights: Map<T, Product>, whole: Nat) -> Bool {
   weights.size > 0 and every face in 0..weights.size {
     weights.value_at(face).value() * weights.size == whole.value()
   }

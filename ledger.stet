@@ -9,6 +9,7 @@
 import big { Integer, Nat }
 import ./distribution { Odds, total, weight_in }
 import ./fraction { Fraction, divide_exactly }
+import ./product { Product }
 
 // Each of a level's sequences has a probability of `ways` in `out_of`. Its weight out of the
 // ledger's whole is only worked out at the end, since the whole can grow thousands of times.
@@ -189,7 +190,7 @@ internal fn Ledger.odds(self) -> Odds<T> {
   claim every outcome: T { result.weight_of(outcome) == @weight_of(outcome) }
 
   spec whole = @whole.value()
-  var weights = Map<T, Nat>(), open = Nat.zero(), carved = Nat.zero()
+  var weights = Map<T, Product>(), open = Nat.zero(), carved = Nat.zero()
   for at, level in @levels {
     invariant open.value() - carved.value() == open_weight_of_all(@levels[..at], whole)
     invariant total(weights) + open.value() - carved.value() == weight_of_all(@levels[..at], whole)
@@ -212,7 +213,11 @@ internal fn Ledger.odds(self) -> Odds<T> {
   Odds.of_weights(weights, remainder, @whole)
 }
 
-fn add_settled<T: Key + Copy + Owned>(edit weights: Map<T, Nat>, settled: Map<T, Size>, each: Nat) {
+fn add_settled<T: Key + Copy + Owned>(
+  edit weights: Map<T, Product>,
+  settled: Map<T, Size>,
+  each: Nat,
+) {
   claim total(weights) == total(old weights) + each.value() * settled.values().sum()
   claim every outcome: T {
     weight_in(weights, outcome)
@@ -220,12 +225,10 @@ fn add_settled<T: Key + Copy + Owned>(edit weights: Map<T, Nat>, settled: Map<T,
   }
 
   for outcome, count in settled {
-    edit weight = weights.get_or_insert(outcome, Nat.zero())
-    weight = if count == 1 {
-      weight.add(each)
-    } else {
-      weight.add(each.mul(Nat.from_u64(u64(count))))
-    }
+    edit weight = weights.get_or_insert(outcome, Product.of(Nat.zero()))
+    weight = Product.of(
+      if count == 1 { weight.plus(each) } else { weight.plus(each.mul(Nat.from_u64(u64(count)))) }
+    )
   }
 }
 

@@ -15,6 +15,7 @@ import ./distribution {
 import ./fraction { Fraction, ratios_compare }
 import ./odds { Budget, Exploration }
 import ./probe { Roll }
+import ./product { Product }
 
 // A generic function is proved for the types and closures that it's given, so this gives the search
 // one, and follows its answer out to the caller.

@@ -105,8 +105,8 @@ fn lead_of<T: Key + Copy + Owned>(upper: Odds<T>, lower: Odds<T>, outcome: T) ->
   claim (result is none) == (lead(upper, lower, outcome) < 0)
   claim if result is some(ahead) { ahead.value() == lead(upper, lower, outcome) }
 
-  most = upper.remainder.add(upper.weights.get(outcome) else Nat.zero())
-  least = lower.weights.get(outcome) else Nat.zero()
+  most = upper.weight(outcome).plus(upper.remainder)
+  least = lower.weight(outcome).to_nat()
   most.mul(lower.whole).checked_sub(least.mul(upper.whole))
 }
 

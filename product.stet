@@ -1,0 +1,87 @@
+// Long numbers that take little room, because many of them share one long factor.
+import big { Nat }
+import ./fraction { Fraction }
+
+// The number `own` times `shared`. One number can be split in many ways, so `==` may tell equal
+// numbers apart. Use `compare`.
+internal type Product { internal readonly own: Nat, internal readonly shared: Frozen<Nat>? = none }
+
+// `times` shares a number that has more limbs than this. Each time that it does, it makes one more
+// long number, so a larger limit has fewer of those, and longer short ones.
+const max_own_limbs = 8
+
+// Keeps the number in one piece, which a constant can hold.
+internal fn Product.of(take number: Nat) -> Product {
+  claim result.value() == number.value()
+
+  Product { own: number }
+}
+
+internal fn Product.to_nat(self) -> Nat {
+  claim result.value() == @value()
+
+  if @shared is some(long) { long.mul(@own) } else { @own }
+}
+
+internal fn Product.is_zero(self) -> Bool {
+  claim result == (@value() == 0)
+
+  @own.is_zero() or (@shared is some(long) and long.is_zero())
+}
+
+// Returns this number plus `other`, in one piece.
+internal fn Product.plus(self, other: Nat) -> Nat {
+  claim result.value() == @value() + other.value()
+
+  if @shared is none { @own.add(other) } else { @to_nat().add(other) }
+}
+
+// The result has the long factor of either number, without copying it.
+internal fn Product.times(self, other: Product) -> Product {
+  claim result.value() == @value() * other.value()
+
+  shared = if @shared is some(mine) and other.shared is some(theirs) {
+    some(Frozen.of(mine.mul(theirs.value)))
+  } else {
+    @shared else other.shared
+  }
+
+  Product { own: @own.mul(other.own), shared }.shareable()
+}
+
+// Returns the same number, in a form that's cheap to copy.
+internal fn Product.shareable(take self) -> Product {
+  claim result.value() == (old self).value()
+
+  if @own.limbs.size <= max_own_limbs { return self }
+  Product { own: Nat.from_u64(1), shared: Frozen.of(@to_nat()) }
+}
+
+// Returns -1, 0 or 1 as this number is less than, equal to or greater than `other`.
+internal fn Product.compare(self, other: Product) -> Int {
+  claim result == (@value() - other.value()).sign()
+
+  if @shared == other.shared and not @is_zero() { return @own.compare(other.own) }
+  @to_nat().compare(other.to_nat())
+}
+
+// Returns this number divided by `whole`, in lowest terms.
+internal fn Product.over(self, whole: Nat) -> Fraction {
+  require not whole.is_zero()
+  claim result.is_ratio(@value(), whole.value())
+
+  // A search's weights share factors of its whole. Canceling one leaves two short numbers.
+  if @shared is some(long)
+      and whole.div_rem(long.value) is some(division)
+      and division.remainder.is_zero() {
+    return Fraction.of(@own, division.quotient)
+  }
+
+  Fraction.of(@to_nat(), whole)
+}
+
+internal spec fn Product.value(self) -> Int {
+  claim result >= 0
+
+  if @shared is some(long) { @own.value() * long.value.value() } else { @own.value() }
+}
