@@ -2,8 +2,9 @@
 import big { Nat }
 import ./dice { are_weights, total_of }
 import ./distribution { Digest, Odds }
-import ./fraction { Fraction }
+import ./fraction { Fraction, divide_exactly }
 import ./product { Product }
+import ./ratio { Ratio }
 
 // Any roll whose faces are all equally likely is a plain die. A face's turn is its place in the
 // order that the search tries them.
@@ -15,7 +16,14 @@ internal type Die {
 } where plain_sides >= 0 and (plain_sides == 0) == (weighted is not none)
 
 // `order` has the faces whose weight isn't 0, with the heaviest first, and then the lowest.
-type Weighted { weights: Weights, whole: Nat, order: List<Size>, is_unfinished: Bool = false }
+// `common` divides the whole and every weight.
+type Weighted {
+  weights: Weights,
+  whole: Nat,
+  common: Nat,
+  order: List<Size>,
+  is_unfinished: Bool = false,
+}
   claim @whole.value() > 0 and @order.all_distinct(face => face)
   claim every face in @order { @weights.weight_of(face) > 0 }
   claim if @weights is :picked(each) { are_weights(each) and @whole.value() == each.sum() }
@@ -36,16 +44,17 @@ fn Die.of_pick(weights: [Int]) -> Die {
   claim result.is_pick_of(weights)
 
   picked = Weights.picked(weights)
-  order = picked.heaviest_first()
-  Die.of(Weighted { weights: picked, whole: total_of(weights), order })
+  (whole, order) = (total_of(weights), picked.heaviest_first())
+  Die.of(Weighted { common: picked.common_factor(whole), weights: picked, whole, order })
 }
 
 fn Die.of_draw<T: Key + Copy + Owned>(odds: Odds<T>, digest: Digest) -> Die {
   claim result.is_draw_from(odds)
 
   drawn = Weights.drawn(digest, odds.face_weights())
-  order = drawn.heaviest_first()
-  Die.of(Weighted { weights: drawn, whole: odds.whole, order, is_unfinished: not odds.is_exact() })
+  (common, order) = (drawn.common_factor(odds.whole), drawn.heaviest_first())
+  is_unfinished = not odds.is_exact()
+  Die.of(Weighted { weights: drawn, whole: odds.whole, common, order, is_unfinished })
 }
 
 internal fn Die.is_plain(self) -> Bool { @plain_sides > 0 }
@@ -93,11 +102,17 @@ internal fn Die.end_of_tie(self, turn: Int) -> Int {
 }
 
 // Returns the probability of the face on this turn.
-internal fn Die.probability_on(self, turn: Int) -> Fraction {
+internal fn Die.probability_on(self, turn: Int) -> Ratio {
   require 0 <= turn < @turns()
   claim result.is_ratio(@weight_of(@face_on(turn)), @whole_weight())
 
-  Fraction.of(@weight(@face_on(turn)), @whole())
+  weighted = @weighted else return Ratio.of(Fraction(1, @plain_sides))
+  (weight, whole) = (weighted.weights.of(@face_on(turn)), weighted.whole)
+  if weighted.common.to_u64() == 1 { return Ratio(weight, Product.of(whole)) }
+  Ratio(
+    Product.of(divide_exactly(weight.to_nat(), weighted.common)),
+    Product.of(divide_exactly(whole, weighted.common)),
+  )
 }
 
 // Returns how probable the face on one turn is, as a part of the face on another.
@@ -131,7 +146,7 @@ fn Die.has_proportions_of(self, other: Die) -> Bool {
 fn Die.weight(self, face: Int) -> Nat {
   claim if 0 <= face < @sides() { result.value() == @weight_of(face) }
 
-  if @weighted is some(weighted) { weighted.weights.of(face) } else { Nat.from_u64(1) }
+  if @weighted is some(weighted) { weighted.weights.of(face).to_nat() } else { Nat.from_u64(1) }
 }
 
 fn Die.whole(self) -> Nat {
@@ -145,11 +160,25 @@ fn Weights.sides(self) -> Size {
   }
 }
 
-fn Weights.of(self, face: Int) -> Nat {
+fn Weights.of(self, face: Int) -> Product {
   match self {
-    :picked(each) => Nat.from_u64(u64(each[face]))
-    :drawn(_, each) => each[face].to_nat()
+    :picked(each) => Product.of(Nat.from_u64(u64(each[face])))
+    :drawn(_, each) => each[face]
   }
+}
+
+// Returns a factor of the whole and of every weight. It's the greatest, unless the weights share
+// long factors, which dividing would multiply out.
+fn Weights.common_factor(self, whole: Nat) -> Nat {
+  one = Nat.from_u64(1)
+  if self is :drawn(_, each) and each.any(weight => weight.shared is not none) { return one }
+  var common = copy whole
+  for face in 0..@sides() {
+    if common == one { break }
+    common = common.gcd(@of(face).to_nat())
+  }
+
+  common
 }
 
 fn Weights.allows(self, face: Int) -> Bool {

@@ -6,16 +6,17 @@
 //
 // A weighted roll may have far more faces than the search will try, so its sequence isn't split. It
 // stays open, and the faces that are tried are carved out of it.
-import big { Integer, Nat }
+import big { Nat }
 import ./distribution { Odds, total, weight_in }
 import ./fraction { Fraction, divide_exactly }
 import ./product { Product }
+import ./ratio { Ratio }
+import ./whole { Whole, is_multiple, quotient, quotient_is }
 
-// Each of a level's sequences has a probability of `ways` in `out_of`. Its weight out of the
-// ledger's whole is only worked out at the end, since the whole can grow thousands of times.
+// Each of a level's sequences has this probability. Its weight out of the ledger's whole is only
+// worked out at the end, since the whole can grow thousands of times.
 type Level<T: Key + Copy + Owned> {
-  ways: Nat,
-  out_of: Nat,
+  probability: Ratio,
   open: i128,
   // How many of its sequences were carved out of those on other levels.
   carved: Size = 0,
@@ -27,8 +28,10 @@ internal type LevelId = Size
 // The level of the empty sequence, which is the only one that's open in a new ledger.
 internal const first_level: LevelId = 0
 
-internal type Ledger<T: Key + Copy + Owned> { internal readonly whole: Nat, levels: List<Level<T>> }
-  claim @whole.value() > 0
+internal type Ledger<T: Key + Copy + Owned> {
+  internal readonly whole: Whole,
+  levels: List<Level<T>>,
+}
   claim all_divide(@levels, @whole.value())
 
   // No probability is ever lost or counted twice.
@@ -39,8 +42,7 @@ internal fn Ledger.new() -> Ledger<T> {
   claim every outcome: T { result.weight_of(outcome) == 0 }
   claim result.open_weight() == result.whole.value()
 
-  one = Nat.from_u64(1)
-  Ledger { whole: one, levels: [Level { ways: one, out_of: one, open: 1 }] }
+  Ledger { whole: Whole.new(), levels: [Level { probability: Ratio.of(Fraction(1)), open: 1 }] }
 }
 
 // Records that one of a level's open sequences ends with this outcome.
@@ -52,7 +54,7 @@ internal fn Ledger.settle(edit self, id: LevelId, outcome: T) {
   }
 
   claim @open_weight() == (old self).open_weight() - @weight_at(id)
-  claim @whole == old @whole and @is_scaled(old self, 1)
+  claim @whole.value() == (old @whole).value() and @is_scaled(old self, 1)
 
   edit level = @levels[id]
   level.open -= 1
@@ -72,14 +74,14 @@ internal fn Ledger.split(edit self, id: LevelId, sides: Int, count: Size = 1) ->
     @weight_of(outcome) == (old self).weight_of(outcome) * @growth(old self)
   }
 
-  level = @level_below(id, Fraction(1, sides))
+  level = @level_below(id, Ratio.of(Fraction(1, sides)))
   @move_open(id, level, sides, count)
   level
 }
 
 // Opens `count` sequences that each have this part of the probability of one that's open on a
 // level, and returns their level. The rest of that sequence stays open.
-internal fn Ledger.carve(edit self, id: LevelId, part: Fraction, count: Size) -> LevelId {
+internal fn Ledger.carve(edit self, id: LevelId, part: Ratio, count: Size) -> LevelId {
   claim part.is_ratio(@weight_at(result), @weight_at(id))
   claim @is_scaled(old self, @growth(old self))
   claim @open_weight() == (old self).open_weight() * @growth(old self)
@@ -87,13 +89,24 @@ internal fn Ledger.carve(edit self, id: LevelId, part: Fraction, count: Size) ->
     @weight_of(outcome) == (old self).weight_of(outcome) * @growth(old self)
   }
 
-  level = @level_below(id, part)
+  level = @level_below(id, if @should_reduce(id, part) { Ratio.of(part.reduced()) } else { part })
   @add_carved(level, count)
   level
 }
 
+// How many bits a sequence's denominator may have, beyond those of its next roll's, before that
+// roll's faces are put in lowest terms.
+const max_unreduced_bits = 256
+
+// Faces that aren't reduced have one denominator, which saves work and room for each of them. But
+// along a long sequence, their common factors would pile up.
+fn Ledger.should_reduce(self, parent: LevelId, part: Ratio) -> Bool {
+  (so_far, next) = (@levels[parent].probability.out_of.bits(), part.out_of.bits())
+  @whole.is_short() or next > max_unreduced_bits or so_far > next + max_unreduced_bits
+}
+
 // Returns a level whose sequences have this part of the probability of those of `parent`.
-fn Ledger.level_below(edit self, parent: LevelId, part: Fraction) -> LevelId {
+fn Ledger.level_below(edit self, parent: LevelId, part: Ratio) -> LevelId {
   claim parent < @levels.size and result < @levels.size
   claim part.is_ratio(@weight_at(result), @weight_at(parent))
   claim @is_scaled(old self, @growth(old self))
@@ -102,66 +115,59 @@ fn Ledger.level_below(edit self, parent: LevelId, part: Fraction) -> LevelId {
     @weight_of(outcome) == (old self).weight_of(outcome) * @growth(old self)
   }
 
-  ways = @levels[parent].ways.mul(part.numerator)
-  out_of = @levels[parent].out_of.mul(part.denominator)
   spec before = self
-  spec (above, below) = (@levels[parent].ways.value(), @levels[parent].out_of.value())
+  spec (above, below) = (@levels[parent].ways(), @levels[parent].out_of())
   proof level_is(self, parent)
+  ways = @levels[parent].probability.ways.times(part.ways)
+  probability = Ratio(ways, @extend(parent, part.out_of))
 
   // A search goes in order of probability, so only the last level is worth trying to share.
-  last = @levels.size - 1
-  if @levels[last].out_of == out_of and @levels[last].ways == ways {
-    proof level_is(self, last)
-    proof weights_divide(@whole.value(), @weight_at(parent), @weight_at(last), above, below, part)
-    prove @growth(before) == 1
-    return last
+  var level = @levels.size - 1
+  if @levels[level].probability.compare(probability) != 0 {
+    @add_level(probability)
+    level += 1
   }
-
-  if is_multiple(@whole, out_of) {
-    prove @growth(before) == 1
-  } else {
-    @scale(part.denominator)
-    prove @growth(before) == part.denominator.value()
-    proof quotient_is(@whole.value(), out_of.value(), quotient(before.whole.value(), below))
-  }
-
-  @add_level(ways, out_of)
 
   // The parent's probability is what it was, even if the whole has grown.
   prove @has_probability(parent, above, below)
-  proof weights_divide(@whole.value(), @weight_at(parent), @weight_at(last + 1), above, below, part)
-  last + 1
+  proof level_is(self, level)
+  proof weights_divide(@whole.value(), @weight_at(parent), @weight_at(level), above, below, part)
+  level
 }
 
-// Multiplies the whole, which changes no probability.
-fn Ledger.scale(edit self, factor: Nat) {
+// Returns a level's denominator times `factor`. The whole may grow, which changes no probability.
+fn Ledger.extend(edit self, id: LevelId, factor: Product) -> Product {
   proved require factor.value() > 0
-  claim identical(@levels, old @levels) and @is_scaled(old self, factor.value())
-  claim @open_weight() == (old self).open_weight() * factor.value()
+  claim result.value() == @levels[id].out_of() * factor.value()
+  claim is_multiple(@whole.value(), result.value())
+  claim identical(@levels, old @levels) and @is_scaled(old self, @growth(old self))
+  claim @open_weight() == (old self).open_weight() * @growth(old self)
   claim every outcome: T {
-    @weight_of(outcome) == (old self).weight_of(outcome) * factor.value()
+    @weight_of(outcome) == (old self).weight_of(outcome) * @growth(old self)
   }
 
-  proof weights_scale(@levels, @whole.value(), factor.value())
-  @whole = @whole.mul(factor)
+  spec before = @whole.value()
+  out_of = @whole.extend(@levels[id].probability.out_of, factor)
+  proof weights_scale(@levels, before, @whole.value() / before)
+  out_of
 }
 
 // Adds a level that has no sequences yet.
-fn Ledger.add_level(edit self, take ways: Nat, take out_of: Nat) {
-  proved require out_of.value() > 0 and @whole.value() % out_of.value() == 0
+fn Ledger.add_level(edit self, take probability: Ratio) {
+  proved require is_multiple(@whole.value(), probability.out_of.value())
   claim @levels.size == old @levels.size + 1
-    and @has_probability(old @levels.size, ways.value(), out_of.value())
-  claim @whole == old @whole and @is_scaled(old self, 1)
+    and @levels[old @levels.size].probability == old probability
+  claim @whole.value() == (old @whole).value() and @is_scaled(old self, 1)
   claim @open_weight() == (old self).open_weight()
   claim every outcome: T { @weight_of(outcome) == (old self).weight_of(outcome) }
 
-  @levels.push(Level { ways, out_of, open: 0 })
+  @levels.push(Level { probability, open: 0 })
 }
 
 // Replaces each of `count` open sequences with `sides` that weigh the same in all.
 fn Ledger.move_open(edit self, from: LevelId, to: LevelId, sides: Int, count: Size) {
   proved require sides >= 1 and @weight_at(to) * sides == @weight_at(from)
-  claim @whole == old @whole and @is_scaled(old self, 1)
+  claim @whole.value() == (old @whole).value() and @is_scaled(old self, 1)
   claim @open_weight() == (old self).open_weight()
   claim every outcome: T { @weight_of(outcome) == (old self).weight_of(outcome) }
 
@@ -170,7 +176,7 @@ fn Ledger.move_open(edit self, from: LevelId, to: LevelId, sides: Int, count: Si
 }
 
 fn Ledger.add_carved(edit self, id: LevelId, count: Size) {
-  claim @whole == old @whole and @is_scaled(old self, 1)
+  claim @whole.value() == (old @whole).value() and @is_scaled(old self, 1)
   claim @open_weight() == (old self).open_weight()
   claim every outcome: T { @weight_of(outcome) == (old self).weight_of(outcome) }
 
@@ -179,18 +185,22 @@ fn Ledger.add_carved(edit self, id: LevelId, count: Size) {
   level.carved += count
 }
 
-fn is_multiple(number: Nat, divisor: Nat) -> Bool {
-  number.div_rem(divisor) is some(division) and division.remainder.is_zero()
-}
+// How many limbs of weights odds keep in one piece each. Those are quicker to use, and a constant
+// can hold them. Any further weights share their long factors.
+const max_plain_limbs = 1 << 20
 
 // Adds up the settled sequences by outcome. Those that are still open, less what was carved out of
 // them, are the unexplored remainder.
-internal fn Ledger.odds(self) -> Odds<T> {
-  claim result.whole == @whole and result.remainder.value() == @open_weight()
+internal fn Ledger.odds(self, plain_limbs: Size = max_plain_limbs) -> Odds<T> {
+  claim result.whole.value() == @whole.value() and result.remainder.value() == @open_weight()
   claim every outcome: T { result.weight_of(outcome) == @weight_of(outcome) }
 
   spec whole = @whole.value()
+  plain_outcomes = plain_limbs / @whole.number.limbs.size
   var weights = Map<T, Product>(), open = Nat.zero(), carved = Nat.zero()
+
+  // The weight of one way out of each denominator, for those that outcomes share.
+  var units = Map<Product, Product>()
   for at, level in @levels {
     invariant open.value() - carved.value() == open_weight_of_all(@levels[..at], whole)
     invariant total(weights) + open.value() - carved.value() == weight_of_all(@levels[..at], whole)
@@ -198,25 +208,33 @@ internal fn Ledger.odds(self) -> Odds<T> {
       weight_in(weights, outcome) == credit_of_all(@levels[..at], outcome, whole)
     }
 
-    unit = divide_exactly(@whole, level.out_of)
-    proof quotient_is(whole, level.out_of.value(), unit.value())
-    weight = unit.mul(level.ways)
-    prove weight.value() == level.weight(whole)
-    add_settled(edit weights, level.settled, weight)
-    open = open.add(weight.mul(Integer.from_i128(level.open).magnitude))
-    if level.carved > 0 {
-      carved = carved.add(weight.mul(Nat.from_u64(u64(level.carved))))
-    }
+    invariant every parts, unit in units { unit.value() * parts.value() == whole }
+
+    // Its sequences all went on to other levels.
+    if level.settled.is_empty() and level.open == level.carved { continue }
+
+    (ways, out_of) = (level.probability.ways, level.probability.out_of)
+    unit =
+      units.get(out_of) else Product.of(divide_exactly(@whole.number, out_of.to_nat())).shareable()
+    proof quotient_is(whole, out_of.value(), unit.value())
+    each = unit.times(ways)
+    prove each.value() == level.weight(whole)
+    listed = weights.size
+    add_settled(edit weights, level.settled, each, plain_outcomes)
+    if weights.size > max(listed, plain_outcomes) { units[out_of] = unit }
+    if level.open > 0 { open = each.times_count(level.open).plus(open) }
+    if level.carved > 0 { carved = each.times_count(level.carved).plus(carved) }
   }
 
   remainder = open.checked_sub(carved) else panic("no more is carved out than was open")
-  Odds.of_weights(weights, remainder, @whole)
+  Odds.of_weights(weights, remainder, @whole.number)
 }
 
 fn add_settled<T: Key + Copy + Owned>(
   edit weights: Map<T, Product>,
   settled: Map<T, Size>,
-  each: Nat,
+  each: Product,
+  plain_outcomes: Int,
 ) {
   claim total(weights) == total(old weights) + each.value() * settled.values().sum()
   claim every outcome: T {
@@ -225,29 +243,26 @@ fn add_settled<T: Key + Copy + Owned>(
   }
 
   for outcome, count in settled {
+    gained = each.times_count(count)
+    may_share = weights.size >= plain_outcomes
     edit weight = weights.get_or_insert(outcome, Product.of(Nat.zero()))
-    weight = Product.of(
-      if count == 1 { weight.plus(each) } else { weight.plus(each.mul(Nat.from_u64(u64(count)))) }
-    )
+    weight = if may_share and weight.is_zero() {
+      gained
+    } else {
+      Product.of(weight.plus(gained.to_nat()))
+    }
   }
 }
 
+spec fn Level.ways(self) -> Int { @probability.ways.value() }
+spec fn Level.out_of(self) -> Int { @probability.out_of.value() }
+
 // The weight of each of a level's sequences, out of `whole`.
-spec fn Level.weight(self, whole: Int) -> Int { quotient(whole, @out_of.value()) * @ways.value() }
-
-spec fn quotient(whole: Int, parts: Int) -> Int {
-  opaque
-
-  claim if parts > 0 and whole % parts == 0 { result * parts == whole }
-
-  whole / max(parts, 1)
-}
+spec fn Level.weight(self, whole: Int) -> Int { quotient(whole, @out_of()) * @ways() }
 
 // Whether each level's weight is a whole number.
 spec fn all_divide<T: Key + Copy + Owned>(levels: [Level<T>], whole: Int) -> Bool {
-  every level in levels {
-    quotient(whole, level.out_of.value()) * level.out_of.value() == whole
-  }
+  every level in levels { is_multiple(whole, level.out_of()) }
 }
 
 // The weight of all of a level's sequences together.
@@ -341,22 +356,10 @@ proof fn weights_scale<T: Key + Copy + Owned>(levels: [Level<T>], whole: Int, fa
   }
 }
 
-proof fn quotient_is(whole: Int, parts: Int, each: Int) {
-  require parts > 0, each * parts == whole
-  claim whole % parts == 0 and quotient(whole, parts) == each
-}
-
 // Two weights are in the same ratio as their probabilities.
-proof fn weights_divide(
-  whole: Int,
-  upper: Int,
-  lower: Int,
-  ways: Int,
-  out_of: Int,
-  part: Fraction,
-) {
+proof fn weights_divide(whole: Int, upper: Int, lower: Int, ways: Int, out_of: Int, part: Ratio) {
   require out_of > 0, upper * out_of == whole * ways
-  require lower * (out_of * part.denominator.value()) == whole * (ways * part.numerator.value())
+  require lower * (out_of * part.out_of.value()) == whole * (ways * part.ways.value())
   claim part.is_ratio(lower, upper)
 }
 
@@ -375,6 +378,5 @@ internal proof fn keeps_probability<T: Key + Copy + Owned>(
 
 proof fn level_is<T: Key + Copy + Owned>(ledger: Ledger<T>, id: Int) {
   require 0 <= id < ledger.levels.size
-  claim ledger.levels[id].out_of.value() > 0
-  claim ledger.has_probability(id, ledger.levels[id].ways.value(), ledger.levels[id].out_of.value())
+  claim ledger.has_probability(id, ledger.levels[id].ways(), ledger.levels[id].out_of())
 }

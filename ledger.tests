@@ -6,8 +6,23 @@ type Step = settle(u8, Outcome) | split(u8, Sides) | carve(u8, Sides, Sides)
 
 data Open { level: LevelId, probability: Fraction }
 
+fn unreduced(ways: Int, out_of: Int) -> Ratio {
+  require ways >= 0, out_of >= 1
+
+  Ratio(Product.of(Nat.from_u64(u64(ways))), Product.of(Nat.from_u64(u64(out_of))))
+}
+
+// A new ledger, but with a whole of 3^size. A longer whole changes how it keeps its numbers.
+fn with_whole(size: Size) -> Ledger<Outcome> {
+  var ledger = Ledger<Outcome>.new()
+  power = Product.of(Nat.from_u64(3).pow(size))
+  _ = ledger.carve(first_level, Ratio(Product.of(Nat.from_u64(1)), power), 0)
+  ledger
+}
+
 test "a ledger agrees with a list of fractions" (steps: List<Step>) {
-  var ledger = Ledger<Outcome>.new(), settled = Map<Outcome, Fraction>(), untried = Fraction(0)
+  var ledger = with_whole(each(0, 50, 1_000))
+  var settled = Map<Outcome, Fraction>(), untried = Fraction(0)
   var open: List<Open> = [Open { level: first_level, probability: Fraction(1) }]
   for step in steps {
     if open.is_empty() { break }
@@ -29,7 +44,7 @@ test "a ledger agrees with a list of fractions" (steps: List<Step>) {
       :carve(pick, weight, count) => {
         sequence = open.remove(Int(pick) % open.size)
         whole = weight * count + 5
-        level = ledger.carve(sequence.level, Fraction(weight, whole), count)
+        level = ledger.carve(sequence.level, unreduced(weight, whole), count)
         open.grow_by(count, Open {
           level,
           probability: sequence.probability.mul(Fraction(weight, whole)),
@@ -42,7 +57,7 @@ test "a ledger agrees with a list of fractions" (steps: List<Step>) {
 
   var unexplored = untried
   for sequence in open { unexplored = unexplored.add(sequence.probability) }
-  odds = ledger.odds()
+  odds = ledger.odds(plain_limbs: each(0, max_plain_limbs))
   expect odds.unexplored() == unexplored
   for outcome in Outcome.all {
     expect odds.bounds(outcome).low == (settled.get(outcome) else Fraction(0))

@@ -1,5 +1,5 @@
 // Long numbers that take little room, because many of them share one long factor.
-import big { Nat }
+import big { Integer, Nat }
 import ./fraction { Fraction }
 
 // The number `own` times `shared`. One number can be split in many ways, so `==` may tell equal
@@ -29,6 +29,9 @@ internal fn Product.is_zero(self) -> Bool {
   @own.is_zero() or (@shared is some(long) and long.is_zero())
 }
 
+// Returns how many bits the number has, or one more.
+internal fn Product.bits(self) -> Int { @own.bit_length() + (@shared?.bit_length() else 0) }
+
 // Returns this number plus `other`, in one piece.
 internal fn Product.plus(self, other: Nat) -> Nat {
   claim result.value() == @value() + other.value()
@@ -47,6 +50,14 @@ internal fn Product.times(self, other: Product) -> Product {
   }
 
   Product { own: @own.mul(other.own), shared }.shareable()
+}
+
+internal fn Product.times_count(self, count: i128) -> Product {
+  require count >= 0
+  claim result.value() == @value() * count
+
+  if count == 1 { return self }
+  Product { own: @own.mul(Integer.from_i128(count).magnitude), shared: @shared }
 }
 
 // Returns the same number, in a form that's cheap to copy.

@@ -19,6 +19,7 @@ test "products agree with plain numbers" (seed: Int) {
   expect first.to_nat() == a and first.is_zero() == a.is_zero()
   expect first.plus(b) == a.add(b) and first.times(second).to_nat() == a.mul(b)
   expect first.compare(second) == a.compare(b) and first.compare(Product.of(a)) == 0
+  expect first.times_count(3).to_nat() == a.mul(Nat.from_u64(3))
   for whole in [b, a.mul(b)] {
     if not whole.is_zero() { expect first.over(whole) == Fraction.of(a, whole) }
   }

@@ -189,7 +189,12 @@ fn Search.schedule(edit self, first: ForkId, probability: Fraction) {
     fork = @tree.forks[from]
     var to = from + 1
     while to < @tree.forks.size and @tree.forks[to].is_like(fork) { to += 1 }
-    @frontier.add(probability.mul(fork.die.probability_on(0)), Batch { from, to, turn: 0 })
+    @frontier.add(probability.mul(fork.die.probability_on(0).reduced()), Batch {
+      from,
+      to,
+      turn: 0,
+    })
+
     from = to
   }
 }
