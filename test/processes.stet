@@ -1,5 +1,5 @@
 // Everyday processes whose odds have long fractions, for the tests and scripts that search them.
-import odds { Dice, Exploration }
+import odds { Budget, Dice, Exploration }
 
 // Picks winners in order, by their tickets. Nobody wins twice.
 pub fn raffle(tickets: [Int], prizes: Int) -> Exploration<List<Int>> {
@@ -16,3 +16,20 @@ pub fn raffle(tickets: [Int], prizes: Int) -> Exploration<List<Int>> {
 }
 
 pub fn cubes(count: Size) -> List<Int> { List.filled_by(count, at => (at + 1).pow(3)) }
+
+// Counts the parts that fail. `chance` has each one's chance of that, given how many already have.
+pub fn failures(
+  parts: Int,
+  budget: Budget,
+  chance: fn(Int, Int) -> (Int, Int),
+) -> Exploration<Int> {
+  odds.explore((edit dice) => {
+    var failed = 0
+    for part in 1..=parts {
+      (wins, tries) = chance(part, failed)
+      failed += Int(dice.chance_of(wins, tries))
+    }
+
+    failed
+  }, budget)
+}

@@ -1,6 +1,6 @@
 // Searches processes whose probabilities have many different denominators, or very long ones.
-import odds { Effort, Fraction }
-import ../test/processes { cubes, raffle }
+import odds { Budget, Effort, Fraction }
+import ../test/processes { cubes, failures, raffle }
 
 test "a raffle of 40 holders is exact" {
   set_time_limit(120s)
@@ -8,4 +8,15 @@ test "a raffle of 40 holders is exact" {
   expect found.effort == Effort { sequences: 60_881 } and found.odds.outcomes().size == 59_280
   expect found.odds.probability([39, 38, 37]) == Fraction(304, 327_795)
   expect found.odds.probability([0, 1, 2]) == Fraction(3, 4_222_252_086_284_050)
+}
+
+test "failures among 100 parts get narrow bounds" {
+  set_time_limit(120s)
+  found = failures(100, Budget { max_sequences: 100_000 }, (part, _) => (part, 1_000_000))
+  expect found.odds.outcomes() == [0, 1, 2]
+  expect [0, 1, 2].map(failed => "{found.odds.bounds(failed)}") == [
+    "0.994962561481 to 0.994963026687",
+    "0.00502489760643 to 0.00502536281181",
+    "1.20757069911e-5 to 1.25409123578e-5",
+  ]
 }
