@@ -1,9 +1,9 @@
 // Checks that a search's memory goes with the number of its sequences, however many different
-// denominators they have.
-import odds { Dice }
+// denominators they have, and however long those are.
+import odds { Budget, Dice }
 import random
 import ./cost { peak_memory }
-import ./processes { raffle }
+import ./processes { failures, raffle }
 
 // How many times more a search may take than one of as many sequences whose fractions are short.
 const most_growth = 3
@@ -27,9 +27,23 @@ fn check_raffles(edit rng: random.Rng, baseline: Int) {
   }
 }
 
+// Each has 200,000 sequences of hundreds of rolls, and nearly all of their probabilities differ.
+fn check_failures(edit rng: random.Rng, baseline: Int) {
+  for wear in 0..=1 {
+    parts = 300 + rng.below(200)
+    chances = List.filled_by(parts + 1, _ => (1 + rng.below(1 << 28), (1 << 40) + rng.below(1_000)))
+    _ = failures(parts, Budget { max_sequences: 200_000 }, (part, failed) => {
+      (chances[part].0, chances[part].1 - wear * failed)
+    })
+
+    check("counting failures among {parts} parts", baseline)
+  }
+}
+
 fn main() {
   _ = raffle(List.filled_by(60, at => at + 1), 3)
   baseline = peak_memory()
   var rng = random.new(1)
   check_raffles(edit rng, baseline)
+  check_failures(edit rng, baseline)
 }
