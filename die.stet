@@ -115,11 +115,6 @@ internal fn Die.probability_on(self, turn: Int) -> Ratio {
   )
 }
 
-// Returns how probable the face on one turn is, as a part of the face on another.
-internal fn Die.ratio(self, turn: Int, other: Int) -> Fraction {
-  Fraction.of(@weight(@face_on(turn)), @weight(@face_on(other)))
-}
-
 // Returns true if the dice have as many faces, and each face has the same probability.
 internal fn Die.is_like(self, other: Die) -> Bool {
   claim if result { @is_same_roll(other) }

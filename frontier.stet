@@ -1,43 +1,55 @@
 // The work that a search has yet to do, with the most probable first.
-import ./fraction { Fraction }
+import ./ratio { Rank, Ratio, is_clearly_above }
 
-// Items with the same probability are kept together, since a search typically has millions of items
-// and only a few probabilities.
-internal type Frontier<Item: Owned> { groups: Map<Fraction, List<Item>>, order: Heap<Ranked> }
+// There may be a million items, whose probabilities have thousands of digits each, so `waiting`
+// only keeps their ranks. Those that are too near the top for a rank to order them move to `close`.
+internal type Frontier<Item: Owned> { waiting: Heap<Waiting<Item>>, close: Heap<Close<Item>> }
 
-// `rank` is the probability's binary exponent and first 64 bits. It settles most comparisons
-// without multiplying out fractions that may have thousands of digits.
-data Ranked { rank: (Int, u64), probability: Fraction }
+data Waiting<Item: Owned> { rank: Rank, item: Item }
+data Close<Item: Owned> { rank: Rank, probability: Ratio, item: Item }
 
-internal data Group<Item: Owned> { probability: Fraction, items: List<Item> }
+internal fn Frontier.new() -> Frontier<Item> { Frontier { waiting: Heap(), close: Heap() } }
 
-internal fn Frontier.new() -> Frontier<Item> { Frontier { groups: Map(), order: Heap() } }
+internal fn Frontier.add(edit self, rank: Rank, take item: Item) {
+  @waiting.push(Waiting { rank, item }, outranks)
+}
 
-internal fn Frontier.add(edit self, probability: Fraction, take item: Item) {
-  edit items = @groups.get_or_insert(probability, [])
-  if items.is_empty() {
-    @order.push(Ranked { rank: rank_of(probability), probability }, is_more_probable)
+// Removes all of the most probable items, and returns them in any order. It asks for an item's
+// exact probability at most once.
+internal fn Frontier.pop(edit self, probability_of: fn(Item) -> Ratio) -> List<Item>? {
+  var top = try (@close.peek()?.rank else @waiting.peek()?.rank)
+  if @waiting.peek() is some(next) { top = max(top, next.rank) }
+  while @pop_near(top) is some(found) {
+    Waiting { rank, item } = take found
+    if @close.is_empty() and not @has_near(top) { return [item] }
+    @close.push(Close { rank, probability: probability_of(item), item }, is_more_probable)
   }
 
-  items.push(item)
+  best = try @close.pop(is_more_probable)
+  var tied = List<Item>()
+  while @close.peek() is some(next) and not is_more_probable(best, next) {
+    tied.push((try @close.pop(is_more_probable)).item)
+  }
+
+  tied.push(take best.item)
+  tied
 }
 
-// Removes the most probable items, and returns them in the order in which they were added.
-internal fn Frontier.pop(edit self) -> Group<Item>? {
-  Ranked { probability, .. } = try @order.pop(is_more_probable)
-  items = @groups.swap_remove(probability) else panic("each number in the heap has a group")
-  Group { probability, items }
+// Returns true if a waiting item may be as probable as one of this rank.
+fn Frontier.has_near(self, rank: Rank) -> Bool {
+  @waiting.peek() is some(next) and not is_clearly_above(rank, next.rank)
 }
 
-fn rank_of(probability: Fraction) -> (Int, u64) {
-  (top, bottom) = (probability.numerator, probability.denominator)
-  shift = 64 + bottom.bit_length() - top.bit_length()
-  scaled = (top.shl(shift).div_rem(bottom) else panic("a denominator isn't zero")).quotient
-  extra = scaled.bit_length() - 64
-  (extra - shift, scaled.shr(extra).to_u64() else panic("64 bits are left"))
+fn Frontier.pop_near(edit self, rank: Rank) -> Waiting<Item>? {
+  if @has_near(rank) { @waiting.pop(outranks) } else { none }
 }
 
-fn is_more_probable(first: Ranked, second: Ranked) -> Bool {
-  if first.rank != second.rank { return first.rank > second.rank }
-  second.probability.is_less_than(first.probability)
+fn outranks<Item: Owned>(first: Waiting<Item>, second: Waiting<Item>) -> Bool {
+  first.rank > second.rank
+}
+
+fn is_more_probable<Item: Owned>(first: Close<Item>, second: Close<Item>) -> Bool {
+  if is_clearly_above(first.rank, second.rank) { return true }
+  if is_clearly_above(second.rank, first.rank) { return false }
+  first.probability.compare(second.probability) > 0
 }

@@ -1,4 +1,44 @@
 import big { Nat }
+import ./fraction { Fraction }
+import ./product { Product }
+
+// A frontier of positions in a list of fractions, and a list of them that's searched instead.
+type Pair {
+  fractions: List<Fraction> = [],
+  frontier: Frontier<Size> = Frontier.new(),
+  model: List<Size> = [],
+  asked: Set<Size> = Set(),
+}
+
+// Each position has its own way of writing a fraction.
+fn written(fraction: Fraction, at: Size) -> Ratio {
+  factor = Product.of(Nat.from_u64(7).pow(at % 4 * 100))
+  Ratio.of(fraction).times(Ratio(factor, factor))
+}
+
+fn Pair.add(edit self, fraction: Fraction) {
+  at = @fractions.size
+  @fractions.push(fraction)
+  @frontier.add(written(fraction, at).rank(), at)
+  @model.push(at)
+}
+
+fn Pair.check_pop(edit self) {
+  popped = @frontier.pop(at => {
+    expect @asked.add(at)
+    written(@fractions[at], at)
+  })
+
+  if @model.is_empty() {
+    expect popped is none
+    return
+  }
+
+  best =
+    @model.filter(at => not @model.any(other => @fractions[at].is_less_than(@fractions[other])))
+  expect popped?.sorted() == best
+  @model.retain(at => not best.has(at))
+}
 
 type Power = Int where 1 <= it <= 4
 type Ways = Int where 1 <= it <= 3
@@ -10,20 +50,11 @@ fn probability(ways: Ways, power: Power) -> Fraction {
 }
 
 test "a frontier agrees with a list that's searched" (steps: List<Step>) {
-  var frontier = Frontier<Int>.new(), model = List<((Power, Int), Int)>()
-  for item, step in steps {
+  var pair = Pair {}
+  for step in steps {
     match step {
-      :add(ways, power) => {
-        frontier.add(probability(ways, power), item)
-        model.push(((power, -ways), item))
-      }
-      :pop => if model.map(entry => entry.0).min() is some(least) {
-        items = model.filter(entry => entry.0 == least).map(entry => entry.1)
-        expect frontier.pop() == Group { probability: probability(-least.1, least.0), items }
-        model.retain(entry => entry.0 != least)
-      } else {
-        expect frontier.pop() is none
-      }
+      :add(ways, power) => pair.add(probability(ways, power))
+      :pop => pair.check_pop()
     }
   }
 }
@@ -38,8 +69,19 @@ test "fractions come out in order, however close they are" (near: List<(Ways, Nu
     Fraction.of(one.to_integer().add_int(nudge).magnitude, one.mul(Nat.from_u64(u64(ways + 1))))
   })
 
-  var frontier = Frontier<Int>.new(), expected = Set.of(fractions).keys()
-  for fraction in fractions { frontier.add(fraction, 0) }
-  expected.sort_with((first, second) => second.is_less_than(first))
-  for fraction in expected { expect frontier.pop()?.probability == fraction }
+  is_interleaved = each(false, true)
+  var pair = Pair {}
+  for at, fraction in fractions {
+    pair.add(fraction)
+    if is_interleaved and at % 3 == 2 { pair.check_pop() }
+  }
+
+  while not pair.model.is_empty() { pair.check_pop() }
+}
+
+test "probabilities that are far apart are never worked out" {
+  var pair = Pair {}
+  for parts in 1..20 { pair.add(Fraction(1, parts)) }
+  while not pair.model.is_empty() { pair.check_pop() }
+  expect pair.asked.is_empty()
 }

@@ -45,6 +45,9 @@ internal fn Ledger.new() -> Ledger<T> {
   Ledger { whole: Whole.new(), levels: [Level { probability: Ratio.of(Fraction(1)), open: 1 }] }
 }
 
+// Returns the probability of each of a level's sequences.
+internal fn Ledger.probability(self, id: LevelId) -> read Ratio { @levels[id].probability }
+
 // Records that one of a level's open sequences ends with this outcome.
 internal fn Ledger.settle(edit self, id: LevelId, outcome: T) {
   // That outcome gains the probability of one sequence, and no other outcome gains or loses any.
@@ -123,7 +126,7 @@ fn Ledger.level_below(edit self, parent: LevelId, part: Ratio) -> LevelId {
 
   // A search goes in order of probability, so only the last level is worth trying to share.
   var level = @levels.size - 1
-  if @levels[level].probability.compare(probability) != 0 {
+  if not @levels[level].probability.equals(probability) {
     @add_level(probability)
     level += 1
   }
@@ -221,7 +224,7 @@ internal fn Ledger.odds(self, plain_limbs: Size = max_plain_limbs) -> Odds<T> {
     prove each.value() == level.weight(whole)
     listed = weights.size
     add_settled(edit weights, level.settled, each, plain_outcomes)
-    if weights.size > max(listed, plain_outcomes) { units[out_of] = unit }
+    if weights.size > max(listed, plain_outcomes) { _ = units.get_or_insert(out_of, unit) }
     if level.open > 0 { open = each.times_count(level.open).plus(open) }
     if level.carved > 0 { carved = each.times_count(level.carved).plus(carved) }
   }

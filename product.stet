@@ -32,6 +32,23 @@ internal fn Product.is_zero(self) -> Bool {
 // Returns how many bits the number has, or one more.
 internal fn Product.bits(self) -> Int { @own.bit_length() + (@shared?.bit_length() else 0) }
 
+// Returns the logarithm in base 2, in units of 2^-32. It's off by less than 3 units.
+internal fn Product.log(self) -> i128 {
+  log_of(@own) + if @shared is some(long) { log_of(long.value) } else { 0 }
+}
+
+// The highest two limbs have more bits than a float, whose own error is far below one unit.
+fn log_of(number: Nat) -> i128 {
+  (leading, dropped) = match number.limbs[..] {
+    [] => panic("a probability that's ranked isn't zero")
+    [only] => (F64(only), 0)
+    [.., low, high] => (F64(high) + F64(low) / 18_446_744_073_709_551_616.0, number.limbs.size - 1)
+  }
+
+  units = (leading.log2() * 4_294_967_296.0).to_int() else panic("a limb has at most 64 bits")
+  (i128(dropped) << 38) + units
+}
+
 // Returns this number plus `other`, in one piece.
 internal fn Product.plus(self, other: Nat) -> Nat {
   claim result.value() == @value() + other.value()

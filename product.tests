@@ -31,3 +31,19 @@ test "short multiples of a long number share it" {
   expect multiples.all(multiple => multiple.shared == long.shared and multiple.own.limbs.size == 1)
   expect multiples[0].compare(multiples[1]) == -1
 }
+
+test "a logarithm is off by less than 3 units" (seed: Int) {
+  var rng = random.new(seed)
+  (product, number) = generated(edit rng)
+  if number.is_zero() { return }
+
+  // Each squaring of a number from 1 to 2 gives the next bit of its logarithm.
+  var log = i128(number.bit_length() - 1), rest = number.shl(128).shr(number.bit_length() - 1)
+  for _ in 0..32 {
+    rest = rest.mul(rest).shr(128)
+    bit = Int(rest.has_bit(129))
+    (log, rest) = (log * 2 + bit, rest.shr(bit))
+  }
+
+  expect -2 <= product.log() - log <= 2
+}

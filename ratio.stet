@@ -19,10 +19,31 @@ internal fn Ratio.of(take fraction: Fraction) -> Ratio {
   Ratio { ways: Product.of(fraction.numerator), out_of: Product.of(fraction.denominator) }
 }
 
+internal fn Ratio.times(self, other: Ratio) -> Ratio {
+  Ratio { ways: @ways.times(other.ways), out_of: @out_of.times(other.out_of) }
+}
+
+// The logarithm of a probability, as `Product.log` gives it. It settles most comparisons without
+// multiplying out numbers that may have thousands of digits.
+internal type Rank = i128
+
+internal fn Ratio.rank(self) -> Rank { @ways.log() - @out_of.log() }
+
+// Returns true if the first probability has to be the greater. Each rank may be one ratio's, or the
+// sum of two, so between them they have up to eight logarithms that are each off by less than 3.
+internal fn is_clearly_above(first: Rank, second: Rank) -> Bool { first - second >= 24 }
+
 internal fn Ratio.reduced(self) -> Fraction {
   claim result.is_ratio(@ways.value(), @out_of.value())
 
   @ways.over(@out_of.to_nat())
+}
+
+internal fn Ratio.equals(self, other: Ratio) -> Bool {
+  claim if result { @is_ratio(other.ways.value(), other.out_of.value()) }
+
+  (mine, theirs) = (@rank(), other.rank())
+  not is_clearly_above(max(mine, theirs), min(mine, theirs)) and @compare(other) == 0
 }
 
 // Returns -1, 0 or 1 as this is less than, equal to or greater than `other`.

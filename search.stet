@@ -6,10 +6,10 @@ import ./account {
 import ./decimals { decimal }
 import ./die { Catalog, Die }
 import ./distribution { Odds }
-import ./fraction { Fraction }
 import ./frontier { Frontier }
 import ./ledger { Ledger, LevelId, first_level, keeps_probability }
 import ./probe { Probe, Roll, RunStopped, Unrepeatable, confirm, discover, faces, roll_on }
+import ./ratio { Ratio }
 import ./tree { Fork, ForkId, Sequence, Tree, paths_differ }
 
 // How far a search may go. What lies beyond either limit becomes the unexplored remainder.
@@ -79,6 +79,12 @@ pub Exploration<T: Key + Copy + Owned + Shown> is Shown {
 // Neighboring forks that are alike, whose faces from `turn` on are yet to be tried. They share
 // their arithmetic, which may be on numbers with thousands of digits.
 data Batch { from: ForkId, to: ForkId, turn: Int }
+
+// Returns the probability of each sequence that a batch tries next.
+fn Batch.probability<T: Key + Copy + Owned>(self, tree: Tree, ledger: Ledger<T>) -> Ratio {
+  fork = tree.forks[@from]
+  ledger.probability(fork.level).times(fork.die.probability_on(@turn))
+}
 
 type Search<T: Key + Copy + Owned> {
   budget: Budget,
@@ -166,37 +172,38 @@ fn Search.try_all<T: Key + Copy + Owned, E>(
 
   if not @spend() { return }
   @try_sequence(:empty, [], first_level, function)
-  @schedule(0, Fraction(1))
+  @schedule(0)
 
   // A longer sequence is never more probable than its beginning, so the group in hand can be
   // finished before any fork that it reaches.
-  while @frontier.pop() is some(group) {
+  while @frontier.pop(batch => batch.probability(@tree, @ledger)) is some(group) {
     reached = @tree.forks.size
 
     // A fork's lighter faces join the frontier late, but ties go to the fork that came first.
-    for batch in group.items.sorted_by(batch => batch.from) {
-      if not @try_batch(batch, group.probability, function) { return }
+    for batch in group.sorted_by(batch => batch.from) {
+      if not @try_batch(batch, function) { return }
     }
 
-    @schedule(reached, group.probability)
+    @schedule(reached)
   }
 }
 
-// Adds the forks from `first` on to the frontier. Each was reached with this probability.
-fn Search.schedule(edit self, first: ForkId, probability: Fraction) {
+// Adds the forks from `first` on to the frontier.
+fn Search.schedule(edit self, first: ForkId) {
   var from = first
   while from < @tree.forks.size {
     fork = @tree.forks[from]
     var to = from + 1
     while to < @tree.forks.size and @tree.forks[to].is_like(fork) { to += 1 }
-    @frontier.add(probability.mul(fork.die.probability_on(0).reduced()), Batch {
-      from,
-      to,
-      turn: 0,
-    })
-
+    @postpone(Batch { from, to, turn: 0 })
     from = to
   }
+}
+
+fn Search.postpone(edit self, batch: Batch) {
+  fork = @tree.forks[batch.from]
+  rank = @ledger.probability(fork.level).rank() + fork.die.probability_on(batch.turn).rank()
+  @frontier.add(rank, batch)
 }
 
 // Tries the most probable of a batch's remaining faces, and leaves the rest to the frontier.
@@ -204,14 +211,11 @@ fn Search.schedule(edit self, first: ForkId, probability: Fraction) {
 fn Search.try_batch<T: Key + Copy + Owned, E>(
   edit self,
   batch: Batch,
-  probability: Fraction,
   function: fn(edit Probe) -> T fails RunStopped | E,
 ) -> Bool fails Unrepeatable | E {
   model = @tree.fork(batch.from)
   (first, end) = (batch.turn, model.die.end_of_tie(batch.turn))
-  if end < model.die.turns() {
-    @frontier.add(probability.mul(model.die.ratio(end, first)), Batch { ..batch, turn: end })
-  }
+  if end < model.die.turns() { @postpone(Batch { ..batch, turn: end }) }
 
   level = @open(model, first, end, batch.to - batch.from)
   for id in batch.from..batch.to {
