@@ -3,7 +3,7 @@
 //     stet build slow/long_fractions.stet -o tmp/slow && tmp/slow
 import odds { Budget }
 import ../test/cost { check_within }
-import ../test/processes { cubes, failures, raffle }
+import ../test/processes { cubes, failures, prizes_in, raffle }
 
 fn main() {
   check_within("a raffle of 99 holders, with its report,", 30s, 2_000, () => {
@@ -14,5 +14,9 @@ fn main() {
   check_within("counting failures among 1,000 parts", 77s, 2_000, () => {
     found = failures(1_000, Budget {}, (part, _) => (part, 1_000_000))
     if "{found.odds.bounds(0)}" != "0.60612623847 to 0.691718110565" { panic("the bounds changed") }
+  })
+
+  check_within("counting prizes in 2,000 chests", 30s, none, () => {
+    if prizes_in(2_000).outcomes().size != 2_001 { panic("each number of prizes can happen") }
   })
 }

@@ -1,5 +1,5 @@
 // Everyday processes whose odds have long fractions, for the tests and scripts that search them.
-import odds { Budget, Dice, Exploration }
+import odds { Budget, Dice, Exploration, Odds }
 
 // Picks winners in order, by their tickets. Nobody wins twice.
 pub fn raffle(tickets: [Int], prizes: Int) -> Exploration<List<Int>> {
@@ -32,4 +32,14 @@ pub fn failures(
 
     failed
   }, budget)
+}
+
+// Counts the prizes in chests, with a stage for each.
+pub fn prizes_in(chests: Int) -> Odds<Int> {
+  var prizes = Odds.uniform([0])
+  for _ in 0..chests {
+    prizes = odds.explore((edit dice) => dice.draw(prizes) + Int(dice.chance_of(6, 1_000))).odds
+  }
+
+  prizes
 }

@@ -1,6 +1,6 @@
 // Searches processes whose probabilities have many different denominators, or very long ones.
 import odds { Budget, Effort, Fraction }
-import ../test/processes { cubes, failures, raffle }
+import ../test/processes { cubes, failures, prizes_in, raffle }
 
 test "a raffle of 40 holders is exact" {
   set_time_limit(120s)
@@ -19,4 +19,12 @@ test "failures among 100 parts get narrow bounds" {
     "0.00502489760643 to 0.00502536281181",
     "1.20757069911e-5 to 1.25409123578e-5",
   ]
+}
+
+test "the prizes in 500 chests are exact" {
+  set_time_limit(120s)
+  prizes = prizes_in(500)
+  expect prizes.is_exact() and prizes.outcomes().size == 501
+  expect "{prizes.bounds(0)}" == "about 0.0493392108179"
+  expect "{prizes.bounds(3)}" == "about 0.224716746772"
 }
