@@ -1,0 +1,74 @@
+// Checks that drawing from odds with long fractions costs about what their arithmetic has to. Each
+// search is timed against the same one with short fractions, plus a plain loop over the long ones.
+import big { Nat }
+import odds { Dice, Fraction, Odds }
+import random
+import ./cost { time_of }
+
+// The rest is room for a busy machine.
+const most_slowdown = 5
+
+// Random odds for the outcomes from 0, and the weights that they were made from.
+data Table { odds: Odds<Int>, weights: List<Nat> }
+
+fn table_of(edit rng: random.Rng, size: Size, bytes: Size) -> Table {
+  weights = List.filled_by(size, _ => Nat.from_bytes(rng.bytes(bytes)))
+  var whole = Nat.zero()
+  for weight in weights { whole = whole.add(weight) }
+  odds = Odds.exactly(List.filled_by(size, at => (at, Fraction.of(weights[at], whole))))
+  Table { odds, weights }
+}
+
+// Adds up the weight of each sum of two faces.
+fn plain_loop(first: [Nat], second: [Nat]) {
+  var sums = List.filled(first.size + second.size, Nat.zero())
+  for i, a in first {
+    for j, b in second { sums[i + j] = sums[i + j].add(a.mul(b)) }
+  }
+
+  if sums.all(sum => sum.is_zero()) { panic("some sum has weight") }
+}
+
+fn check(what: Str, long: Duration, short: Duration, plain: Duration) {
+  Console.print("{what} took {long}, or {short} with short fractions, and a loop takes {plain}")
+  if long > (short + plain) * most_slowdown { panic("that's too slow") }
+}
+
+fn time_with_pick(table: Table, weights: [Int], is_pick_first: Bool) -> Duration {
+  time_of(() => {
+    for _ in 0..30 {
+      _ = odds.explore((edit dice) => {
+        if is_pick_first { return dice.pick(weights) + dice.draw(table.odds) }
+        dice.draw(table.odds) + dice.pick(weights)
+      })
+    }
+  })
+}
+
+// A stage of a long sum adds a plain die, a chance or a pick to a draw.
+fn check_sums(edit rng: random.Rng) {
+  for (faces, heaviest) in [(6, 1), (2, 1_000), (5, 1_000_000)] {
+    (size, bytes) = (1_000 + rng.below(1_000), 1_000 + rng.below(1_500))
+    (long, short) = (table_of(edit rng, size, bytes), table_of(edit rng, size, 4))
+    weights = List.filled_by(faces, _ => 1 + rng.below(heaviest))
+    plain = time_of(() => {
+      for _ in 0..30 {
+        plain_loop(long.weights, weights.map(weight => Nat.from_u64(u64(weight))))
+      }
+    })
+
+    for is_pick_first in [false, true] {
+      check(
+        "adding a pick from {weights} to a draw",
+        time_with_pick(long, weights, is_pick_first),
+        time_with_pick(short, weights, is_pick_first),
+        plain,
+      )
+    }
+  }
+}
+
+fn main() {
+  var rng = random.new(1)
+  check_sums(edit rng)
+}
