@@ -3,7 +3,7 @@
 //     stet build slow/long_fractions.stet -o tmp/slow && tmp/slow
 import odds { Budget }
 import ../test/cost { check_within }
-import ../test/processes { cubes, failures, prizes_in, raffle }
+import ../test/processes { cubes, failures, first_failure, prizes_in, raffle }
 
 fn main() {
   check_within("a raffle of 99 holders, with its report,", 30s, 2_000, () => {
@@ -18,5 +18,9 @@ fn main() {
 
   check_within("counting prizes in 2,000 chests", 30s, none, () => {
     if prizes_in(2_000).outcomes().size != 2_001 { panic("each number of prizes can happen") }
+  })
+
+  check_within("two draws from a survival table of 730 days", 45s, none, () => {
+    if not first_failure(730).odds.is_exact() { panic("the budget covers every pair of days") }
   })
 }

@@ -43,3 +43,14 @@ pub fn prizes_in(chests: Int) -> Odds<Int> {
 
   prizes
 }
+
+// Finds the day on which the first of two parts fails, or `days` if both survive.
+pub fn first_failure(days: Int) -> Exploration<Int> {
+  life = odds.explore((edit dice) => {
+    var day = 0
+    while day < days and not dice.chance_of(300, 100_000 - 67 * day) { day += 1 }
+    day
+  })
+
+  odds.explore((edit dice) => min(dice.draw(life.odds), dice.draw(life.odds)))
+}

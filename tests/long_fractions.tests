@@ -1,6 +1,6 @@
 // Searches processes whose probabilities have many different denominators, or very long ones.
 import odds { Budget, Effort, Fraction }
-import ../test/processes { cubes, failures, prizes_in, raffle }
+import ../test/processes { cubes, failures, first_failure, prizes_in, raffle }
 
 test "a raffle of 40 holders is exact" {
   set_time_limit(120s)
@@ -27,4 +27,13 @@ test "the prizes in 500 chests are exact" {
   expect prizes.is_exact() and prizes.outcomes().size == 501
   expect "{prizes.bounds(0)}" == "about 0.0493392108179"
   expect "{prizes.bounds(3)}" == "about 0.224716746772"
+}
+
+test "two draws from a survival table of 200 days are exact" {
+  set_time_limit(120s)
+  found = first_failure(200)
+  expect found.odds.is_exact() and found.effort == Effort { sequences: 40_603 }
+  expect found.odds.probability(0) == Fraction(5_991, 1_000_000)
+  expect "{found.odds.bounds(100)}" == "about 0.0034476901425"
+  expect "{found.odds.bounds(200)}" == "about 0.275268362871"
 }
