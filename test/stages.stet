@@ -68,7 +68,29 @@ fn check_sums(edit rng: random.Rng) {
   }
 }
 
+fn time_of_pairs(first: Table, second: Table) -> Duration {
+  time_of(() => {
+    _ = odds.explore((edit dice) => dice.draw(first.odds) + dice.draw(second.odds))
+  })
+}
+
+// Two draws from the same odds are tied with the same two in the other order.
+fn check_pairs(edit rng: random.Rng) {
+  (size, bytes) = (200 + rng.below(100), 1_000 + rng.below(500))
+  long = List.filled_by(2, _ => table_of(edit rng, size, bytes))
+  short = List.filled_by(2, _ => table_of(edit rng, size, 4))
+  for other, what in ["the same odds", "different odds"] {
+    check(
+      "drawing twice from {what}",
+      time_of_pairs(long[0], long[other]),
+      time_of_pairs(short[0], short[other]),
+      time_of(() => plain_loop(long[0].weights, long[other].weights)),
+    )
+  }
+}
+
 fn main() {
   var rng = random.new(1)
+  check_pairs(edit rng)
   check_sums(edit rng)
 }
