@@ -16,14 +16,7 @@ internal type Die {
 } where plain_sides >= 0 and (plain_sides == 0) == (weighted is not none)
 
 // `order` has the faces whose weight isn't 0, with the heaviest first, and then the lowest.
-// `common` divides the whole and every weight.
-type Weighted {
-  weights: Weights,
-  whole: Nat,
-  common: Nat,
-  order: List<Size>,
-  is_unfinished: Bool = false,
-}
+type Weighted { weights: Weights, whole: Nat, order: List<Size>, is_unfinished: Bool = false }
   claim @whole.value() > 0 and @order.all_distinct(face => face)
   claim every face in @order { @weights.weight_of(face) > 0 }
   claim if @weights is :picked(each) { are_weights(each) and @whole.value() == each.sum() }
@@ -44,17 +37,39 @@ fn Die.of_pick(weights: [Int]) -> Die {
   claim result.is_pick_of(weights)
 
   picked = Weights.picked(weights)
-  (whole, order) = (total_of(weights), picked.heaviest_first())
-  Die.of(Weighted { common: picked.common_factor(whole), weights: picked, whole, order })
+  order = picked.heaviest_first()
+  Die.of(Weighted { weights: picked, whole: total_of(weights), order })
 }
 
 fn Die.of_draw<T: Key + Copy + Owned>(odds: Odds<T>, digest: Digest) -> Die {
   claim result.is_draw_from(odds)
 
-  drawn = Weights.drawn(digest, odds.face_weights())
-  (common, order) = (drawn.common_factor(odds.whole), drawn.heaviest_first())
-  is_unfinished = not odds.is_exact()
-  Die.of(Weighted { weights: drawn, whole: odds.whole, common, order, is_unfinished })
+  (each, whole) = without_common_factor(odds.face_weights(), odds.whole)
+  drawn = Weights.drawn(digest, each)
+  order = drawn.heaviest_first()
+  Die.of(Weighted { weights: drawn, whole, order, is_unfinished: not odds.is_exact() })
+}
+
+// A draw's faces aren't reduced one by one, so this keeps needless factors from growing from stage
+// to stage. It leaves weights that share long factors, since dividing would multiply those out.
+fn without_common_factor(take weights: List<Product>, whole: Nat) -> (List<Product>, Nat) {
+  proved require whole.value() > 0
+  claim result.0.size == (old weights).size and result.1.value() > 0
+  claim every face, weight in result.0 {
+    weight.value() * whole.value() == (old weights)[face].value() * result.1.value()
+  }
+
+  if weights.any(weight => weight.shared is not none) { return (weights, whole) }
+  var common = copy whole
+  for weight in weights {
+    common = common.gcd(weight.own)
+    if common.to_u64() == 1 { return (weights, whole) }
+  }
+
+  (
+    weights.map(weight => Product.of(divide_exactly(weight.own, common))),
+    divide_exactly(whole, common),
+  )
 }
 
 internal fn Die.is_plain(self) -> Bool { @plain_sides > 0 }
@@ -107,12 +122,7 @@ internal fn Die.probability_on(self, turn: Int) -> Ratio {
   claim result.is_ratio(@weight_of(@face_on(turn)), @whole_weight())
 
   weighted = @weighted else return Ratio.of(Fraction(1, @plain_sides))
-  (weight, whole) = (weighted.weights.of(@face_on(turn)), weighted.whole)
-  if weighted.common.to_u64() == 1 { return Ratio(weight, Product.of(whole)) }
-  Ratio(
-    Product.of(divide_exactly(weight.to_nat(), weighted.common)),
-    Product.of(divide_exactly(whole, weighted.common)),
-  )
+  Ratio(weighted.weights.of(@face_on(turn)), Product.of(weighted.whole))
 }
 
 // Returns true if the dice have as many faces, and each face has the same probability.
@@ -160,20 +170,6 @@ fn Weights.of(self, face: Int) -> Product {
     :picked(each) => Product.of(Nat.from_u64(u64(each[face])))
     :drawn(_, each) => each[face]
   }
-}
-
-// Returns a factor of the whole and of every weight. It's the greatest, unless the weights share
-// long factors, which dividing would multiply out.
-fn Weights.common_factor(self, whole: Nat) -> Nat {
-  one = Nat.from_u64(1)
-  if self is :drawn(_, each) and each.any(weight => weight.shared is not none) { return one }
-  var common = copy whole
-  for face in 0..@sides() {
-    if common == one { break }
-    common = common.gcd(@of(face).to_nat())
-  }
-
-  common
 }
 
 fn Weights.allows(self, face: Int) -> Bool {

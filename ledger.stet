@@ -105,7 +105,7 @@ const max_unreduced_bits = 256
 // along a long sequence, their common factors would pile up.
 fn Ledger.should_reduce(self, parent: LevelId, part: Ratio) -> Bool {
   (so_far, next) = (@levels[parent].probability.out_of.bits(), part.out_of.bits())
-  @whole.is_short() or next > max_unreduced_bits or so_far > next + max_unreduced_bits
+  @whole.is_short() or so_far > next + max_unreduced_bits
 }
 
 // Returns a level whose sequences have this part of the probability of those of `parent`.

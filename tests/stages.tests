@@ -42,6 +42,18 @@ test "fractions that stay short don't grow from stage to stage" {
   expect parity.probability(0) == Fraction(1, 2)
 }
 
+test "long fractions that stay as long don't grow from stage to stage" {
+  var source = Odds.weighted([(0, Int.max_value()), (1, Int.max_value() - 1), (2, 1 << 62)])
+  expected = source.probability(2)
+
+  // The second draw would double the length of the whole in each stage.
+  for _ in 0..40 {
+    source = odds.explore((edit dice) => (dice.draw(source), dice.draw(source)).0).odds
+  }
+
+  expect source.probability(2) == expected
+}
+
 test "a draw's face is its outcome's position, and one of weight 0 costs nothing" {
   target = Odds.weighted([(70, 1), (30, 0), (10, 5)])
   found = odds.explore((edit dice) => dice.draw(target))
