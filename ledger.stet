@@ -97,15 +97,18 @@ internal fn Ledger.carve(edit self, id: LevelId, part: Ratio, count: Size) -> Le
   level
 }
 
+// Until the whole has more bits than this, every face is put in lowest terms.
+const max_cheap_bits = 1_024
+
 // How many bits a sequence's denominator may have, beyond those of its next roll's, before that
-// roll's faces are put in lowest terms.
+// roll's faces are put in lowest terms anyway.
 const max_unreduced_bits = 256
 
-// Faces that aren't reduced have one denominator, which saves work and room for each of them. But
-// along a long sequence, their common factors would pile up.
+// Reducing a long fraction is slow, and gives each face its own denominator to divide a long whole
+// by. But without it, common factors would pile up along a sequence of many rolls.
 fn Ledger.should_reduce(self, parent: LevelId, part: Ratio) -> Bool {
-  (so_far, next) = (@levels[parent].probability.out_of.bits(), part.out_of.bits())
-  @whole.is_short() or so_far > next + max_unreduced_bits
+  @whole.number.bit_length() <= max_cheap_bits
+    or @levels[parent].probability.out_of.bits() > part.out_of.bits() + max_unreduced_bits
 }
 
 // Returns a level whose sequences have this part of the probability of those of `parent`.
@@ -126,7 +129,7 @@ fn Ledger.level_below(edit self, parent: LevelId, part: Ratio) -> LevelId {
 
   // A search goes in order of probability, so only the last level is worth trying to share.
   var level = @levels.size - 1
-  if not @levels[level].probability.equals(probability) {
+  if not @levels[level].probability.has_terms_of(probability) {
     @add_level(probability)
     level += 1
   }

@@ -39,17 +39,15 @@ internal fn Ratio.reduced(self) -> Fraction {
   @ways.over(@out_of.to_nat())
 }
 
-internal fn Ratio.equals(self, other: Ratio) -> Bool {
-  claim if result { @is_ratio(other.ways.value(), other.out_of.value()) }
+// Returns true if the two have the same numerator and the same denominator.
+internal fn Ratio.has_terms_of(self, other: Ratio) -> Bool {
+  claim result == (@ways.value() == other.ways.value() and @out_of.value() == other.out_of.value())
 
-  (mine, theirs) = (@rank(), other.rank())
-  not is_clearly_above(max(mine, theirs), min(mine, theirs)) and @compare(other) == 0
+  @out_of.compare(other.out_of) == 0 and @ways.compare(other.ways) == 0
 }
 
 // Returns -1, 0 or 1 as this is less than, equal to or greater than `other`.
 internal fn Ratio.compare(self, other: Ratio) -> Int {
-  claim (result == 0) == @is_ratio(other.ways.value(), other.out_of.value())
-
   if @out_of.compare(other.out_of) == 0 { return @ways.compare(other.ways) }
   @ways.times(other.out_of).compare(other.ways.times(@out_of))
 }

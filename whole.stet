@@ -18,9 +18,6 @@ internal fn Whole.new() -> Whole {
   Whole { number: Nat.from_u64(1), products: Map() }
 }
 
-// A short whole is the number of sides on the die that real dice roll to draw from the odds.
-internal fn Whole.is_short(self) -> Bool { @number.to_u64() is not none }
-
 // Multiplies one of the whole's divisors by `factor`, and grows until that divides it too.
 internal fn Whole.extend(edit self, divisor: Product, factor: Product) -> Product {
   proved require is_multiple(@value(), divisor.value()), factor.value() > 0
@@ -33,8 +30,8 @@ internal fn Whole.extend(edit self, divisor: Product, factor: Product) -> Produc
   wanted = factor.to_nat()
   missing = Fraction.of(divide_exactly(@number, divisor.to_nat()), wanted).denominator
   if missing.to_u64() != 1 {
-    // A short whole takes all of the factor, so that a seed's real draws don't change.
-    @number = @number.mul(if @is_short() { wanted } else { missing })
+    // A short whole is the die for a real draw, so growing it less would change what a seed draws.
+    @number = @number.mul(if @number.to_u64() is not none { wanted } else { missing })
   }
 
   product = divisor.times(factor)

@@ -153,3 +153,28 @@ test "a source keeps its own methods, and gets the new rolls too" {
   var deck = Deck { top: 7 }
   expect (deck.pick(), deck.draw()) == (7, 7) and pick_then_draw(edit deck) == (1, 10)
 }
+
+// Always lands on 0, and remembers its last die.
+type Recorder { sides: Int = 0 }
+
+Recorder is Dice {
+  fn below(edit self, sides: Int) -> Int fails nothing {
+    @sides = sides
+    0
+  }
+}
+
+// Picks from `first`, and from `second` after a 0. Returns the die for a real draw from those odds.
+fn sides_for(first: [Int], second: [Int]) -> Int {
+  found = odds.explore((edit dice) => if dice.pick(first) == 0 { dice.pick(second) } else { -1 })
+  var recorder = Recorder {}
+  _ = recorder.draw(found.odds)
+  recorder.sides
+}
+
+// A different die would have the same odds, but would change what each seed draws.
+test sides_for {
+  [1, 0, 6, 3], [1]  => 50
+  [994, 6], [994, 6] => 250_000
+  [3, 1], [1, 2, 5]  => 32
+}

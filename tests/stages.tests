@@ -43,15 +43,16 @@ test "fractions that stay short don't grow from stage to stage" {
 }
 
 test "long fractions that stay as long don't grow from stage to stage" {
-  var source = Odds.weighted([(0, Int.max_value()), (1, Int.max_value() - 1), (2, 1 << 62)])
-  expected = source.probability(2)
+  rare = Fraction.of(Nat.from_u64(1), Nat.from_u64(3).pow(1_000))
+  usual = Fraction(1).checked_sub(rare) else panic("a rare chance is less than one")
+  var source = Odds.exactly([(0, rare), (1, usual)])
 
   // The second draw would double the length of the whole in each stage.
   for _ in 0..40 {
     source = odds.explore((edit dice) => (dice.draw(source), dice.draw(source)).0).odds
   }
 
-  expect source.probability(2) == expected
+  expect source.probability(0) == rare
 }
 
 test "a draw's face is its outcome's position, and one of weight 0 costs nothing" {
