@@ -100,15 +100,12 @@ internal fn Ledger.carve(edit self, id: LevelId, part: Ratio, count: Size) -> Le
 // Until the whole has more bits than this, every face is put in lowest terms.
 const max_cheap_bits = 1_024
 
-// How many bits a sequence's denominator may have, beyond those of its next roll's, before that
-// roll's faces are put in lowest terms anyway.
-const max_unreduced_bits = 256
-
 // Reducing a long fraction is slow, and gives each face its own denominator to divide a long whole
-// by. But without it, common factors would pile up along a sequence of many rolls.
+// by. But without it, common factors would pile up along a sequence of many rolls. So a face is
+// reduced once its sequence is long beside it, and the multiplication is about as slow anyway.
 fn Ledger.should_reduce(self, parent: LevelId, part: Ratio) -> Bool {
   @whole.number.bit_length() <= max_cheap_bits
-    or @levels[parent].probability.out_of.bits() > part.out_of.bits() + max_unreduced_bits
+    or @levels[parent].probability.out_of.bits() > 8 * part.out_of.bits() + 256
 }
 
 // Returns a level whose sequences have this part of the probability of those of `parent`.

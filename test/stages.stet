@@ -5,8 +5,8 @@ import odds { Dice, Fraction, Odds }
 import random
 import ./cost { time_of }
 
-// The rest is room for a busy machine.
-const most_slowdown = 5
+// A search takes up to four times as long as both. The rest is room for a busy machine.
+const most_slowdown = 10
 
 // Random odds for the outcomes from 0, and the weights that they were made from.
 data Table { odds: Odds<Int>, weights: List<Nat> }
@@ -77,11 +77,11 @@ fn time_of_pairs(first: Table, second: Table) -> Duration {
 // Two draws from the same odds are tied with the same two in the other order.
 fn check_pairs(edit rng: random.Rng) {
   (size, bytes) = (200 + rng.below(100), 1_000 + rng.below(500))
-  long = List.filled_by(2, _ => table_of(edit rng, size, bytes))
-  short = List.filled_by(2, _ => table_of(edit rng, size, 4))
-  for other, what in ["the same odds", "different odds"] {
+  long = [bytes, bytes, bytes * 2 / 3, bytes / 5].map(length => table_of(edit rng, size, length))
+  short = List.filled_by(4, _ => table_of(edit rng, size, 4))
+  for other, what in ["the same odds", "different odds", "shorter odds", "far shorter odds"] {
     check(
-      "drawing twice from {what}",
+      "a second draw from {what}",
       time_of_pairs(long[0], long[other]),
       time_of_pairs(short[0], short[other]),
       time_of(() => plain_loop(long[0].weights, long[other].weights)),
