@@ -118,10 +118,9 @@ fn Ledger.level_below(edit self, parent: LevelId, part: Ratio) -> LevelId {
     @weight_of(outcome) == (old self).weight_of(outcome) * @growth(old self)
   }
 
-  spec before = self
+  ways = @levels[parent].probability.ways.times(part.ways)
   spec (above, below) = (@levels[parent].ways(), @levels[parent].out_of())
   proof level_is(self, parent)
-  ways = @levels[parent].probability.ways.times(part.ways)
   probability = Ratio(ways, @extend(parent, part.out_of))
 
   // A search goes in order of probability, so only the last level is worth trying to share.
