@@ -1,3 +1,7 @@
+import random
+import ./dice { Dice }
+import ./search { Budget, explore }
+
 test "a uniform target shares one equally" {
   target = Odds.uniform([4, 5, 6])
   expect target.outcomes() == [4, 5, 6] and target.is_exact()
@@ -187,4 +191,44 @@ test "a weight can be any Int that isn't negative" {
   }
 
   panic("a negative weight was accepted")
+}
+
+// Odds in which each weight is a number times one of two long factors, which it shares or not.
+fn with_long_factors(weights: [(u8, Bool)], is_shared: Bool) -> Odds<Int> {
+  factors = [3, 5].map(base => Product.of(Nat.from_u64(u64(base)).pow(400)).shareable())
+  var found = Map<Int, Product>(), whole = Nat.zero()
+  for outcome, (count, is_second) in weights + [(1, false)] {
+    weight = factors[Int(is_second)].times_count(count)
+    found[outcome] = if is_shared { weight } else { Product.of(weight.to_nat()) }
+    whole = weight.plus(whole)
+  }
+
+  Odds.of_weights(found, Nat.zero(), whole)
+}
+
+test "weights that share their factors act like any others" (weights: List<(u8, Bool)>, seed: Int) {
+  (shared, plain) = (with_long_factors(weights, true), with_long_factors(weights, false))
+  expect plain.outcomes().all(outcome => shared.bounds(outcome) == plain.bounds(outcome))
+  expect shared.compare_to(plain) == :matches
+
+  passes = plain.outcomes().filter(outcome => outcome % 2 == weights.size % 2)
+  narrowed = [shared, plain].map(source => source.given(outcome => passes.has(outcome)))
+  expect narrowed[0].compare_to(narrowed[1]) == :matches
+
+  drawn = [shared, plain].map(source => {
+    var rng = random.new(seed)
+    (rng.draw(source), "{explore((edit dice) => dice.draw(source), Budget {})}")
+  })
+
+  expect drawn[0] == drawn[1]
+}
+
+test "a digest tells apart weights that only differ in their shared factors" {
+  choices: List<List<(u8, Bool)>> = [
+    [(1, false), (1, true), (1, true), (1, false)],
+    [(1, false), (1, true), (1, false), (1, true)],
+    [(1, true), (1, false), (1, false), (1, true)],
+  ]
+
+  expect Set.of(choices.map(weights => with_long_factors(weights, true).digest())).size == 3
 }

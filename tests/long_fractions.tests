@@ -1,5 +1,5 @@
 // Searches processes whose probabilities have many different denominators, or very long ones.
-import odds { Budget, Effort, Fraction }
+import odds { Budget, Dice, Effort, Fraction, Odds }
 import ../test/processes { cubes, failures, first_failure, prizes_in, raffle }
 
 test "a raffle of 40 holders is exact" {
@@ -36,4 +36,26 @@ test "two draws from a survival table of 200 days are exact" {
   expect found.odds.probability(0) == Fraction(5_991, 1_000_000)
   expect "{found.odds.bounds(100)}" == "about 0.0034476901425"
   expect "{found.odds.bounds(200)}" == "about 0.275268362871"
+}
+
+// A constant can't hold weights that share their factors, so only very large odds may have those.
+const waiting = odds_of_waiting()
+
+fn odds_of_waiting() -> Odds<Int> {
+  found = odds.explore(
+    (edit dice) => {
+      var tries = 1
+      while not dice.chance_of(1, 1_000) { tries += 1 }
+      tries
+    },
+    Budget { max_rolls: 120 },
+  ) catch _ {
+    panic("it's repeatable")
+  }
+
+  found.odds
+}
+
+test "odds with long fractions can be a constant" {
+  expect waiting.bounds(2).low == Fraction(999, 1_000_000)
 }

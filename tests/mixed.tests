@@ -175,6 +175,20 @@ test "each stage agrees with the model, and has the true probabilities in its bo
   }
 }
 
+// Odds of over 1,000 bits, whose weights are far apart, tied, or differ only in their last bits.
+fn long_odds(edit rng: random.Rng) -> Odds<Color> {
+  base = Nat.from_bytes(rng.bytes(130)).add(Nat.from_u64(1).shl(1_040))
+  weights = List.filled_by(3, _ => base.shl(rng.below(2)).add(Nat.from_u64(u64(rng.below(3)))))
+  whole = weights[0].add(weights[1]).add(weights[2])
+  Odds.exactly(Color.all.map(color => (color, Fraction.of(weights[Int(color)], whole))))
+}
+
+test "a stage that draws from long fractions agrees with the model" (seed: Int) {
+  var rng = random.new(seed), stage = generated(edit rng)
+  stage[0].move = :draw
+  _ = search_and_check(stage, long_odds(edit rng), Budget { max_sequences: rng.below(30) })
+}
+
 // The true probabilities once only the allowed colors are left, or none if those can't happen.
 fn true_chances_given(truth: [Fraction], allowed: [Color]) -> List<Fraction>? {
   var sum = Fraction(0)
