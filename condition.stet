@@ -38,6 +38,12 @@ pub fn Odds.given<T: Key + Copy + Owned, E>(self, condition: fn(T) -> Bool fails
 
   weights = @weights.filter((outcome, _) => condition(outcome))
 
+  // Without this step, the claims aren't proved for outcomes that are lists.
+  prove every outcome: T {
+    weights.get(outcome)
+      == if (condition(outcome) catch _ { false }) { @weights.get(outcome) } else { none }
+  }
+
   // Any of the remainder may pass, so all of it is kept. An outcome is least probable if it all
   // goes to others that pass, and most probable if it all goes to that one.
   var whole = copy @remainder
