@@ -8,6 +8,7 @@ import ./dice
 import ./distribution
 import ./fraction
 import ./probe
+import ./product
 import ./replay as replaying
 import ./search
 
@@ -29,6 +30,9 @@ pub type Difference<T: Owned> = distribution.Difference<T>
 pub type ImpossibleCondition = distribution.ImpossibleCondition
 pub type Odds<T: Key + Copy + Owned> = distribution.Odds<T>
 pub type Verdict<T: Owned> = distribution.Verdict<T>
+
+// A weight in `Odds.entries`, which only a claim can read.
+pub type Product = product.Product
 
 pub type TooManyItems = arrangements.TooManyItems
 

@@ -4,7 +4,7 @@ import ./fraction { Fraction }
 
 // The number `own` times `shared`. One number can be split in many ways, so `==` may tell equal
 // numbers apart. Use `compare`.
-internal type Product { internal readonly own: Nat, internal readonly shared: Frozen<Nat>? = none }
+pub type Product { internal readonly own: Nat, internal readonly shared: Frozen<Nat>? = none }
 
 // `times` shares a number that has more limbs than this. Each time that it does, it makes one more
 // long number, so a larger limit has fewer of those, and longer short ones.
@@ -108,7 +108,7 @@ internal fn Product.over(self, whole: Nat) -> Fraction {
   Fraction.of(@to_nat(), whole)
 }
 
-internal spec fn Product.value(self) -> Int {
+pub spec fn Product.value(self) -> Int {
   claim result >= 0
 
   if @shared is some(long) { @own.value() * long.value.value() } else { @own.value() }
