@@ -31,4 +31,5 @@
 - A function that catches the failure of its dice, in a search or a replay, gets 1,000 random rolls, then 1,000 failures, then 2,000 rolls, 4,000 failures and so on. Those don't count toward the budget. A draw from odds that have no outcome fails every time.
 - `replay` fails with `WrongRolls` if there are too few rolls or too many, or if one isn't on its die, as a face of weight 0 isn't. If the function fails by itself first, that failure is passed on, even with rolls left over.
 - Printed bounds are rounded outward to 12 digits, a gap down to 3, and a remainder up to 3. An exact probability whose denominator needs more than 64 bits is printed as "about" a decimal.
+- A search's odds can be a constant, unless their weights take more than 8 MB when they're written out over one denominator.
 - A function that's being explored may run a search of its own, but that search mustn't roll the outer dice. That panics, unless the failure is caught, and then each of the inner runs uses up more of the outer rolls.

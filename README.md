@@ -108,7 +108,11 @@ The default covers a shuffle of 9 cards, in about a second and 350 MB. With a la
 
 `orderings` fails with `TooManyItems`, before it lists anything, if the number of different orders times the length of the list is more than `max_items`. The default is 50,000,000, which allows 10 different cards and refuses 11.
 
-Each run starts from the first roll, so a search's time grows with the length of its sequences too. Long sequences of many different dice also make fractions with thousands of digits, and then each outcome's bounds take milliseconds to work out or print.
+Each run starts from the first roll, so a search's time grows with the length of its sequences too. Counting the failures among 1,000 parts that each have their own chance takes about a minute and 400 MB.
+
+Long sequences, many stages and many different dice make fractions with thousands of digits. A search copes with most of those. The prizes in 2,000 chests take about 12 s in stages, and three winners from 99 holders, where number n has n³ tickets, take 13 s and 800 MB with the report. **But very long fractions can still take minutes or gigabytes:**
+- **A report has to reduce each outcome's bounds.** Count the tries until `dice.chance_of(1, 1_000)`, with `max_rolls: 10_000`. The search takes 9 s, and its report 3 minutes. If that raffle has 120 holders, the budget runs out, and each of its 986,658 outcomes takes 8 ms, so a report would take hours. Ask for just the bounds that you need.
+- **An outcome that adds up different denominators is as long as all of the search's put together.** If the raffle of 99 holders returns its winners sorted, it takes 20 s and 1.5 GB, and larger weights take more.
 
 A pick reads its whole list in each run, and a draw doesn't, so for thousands of weights make `Odds` once, outside your function, and draw from them. A search keeps one copy of each different list of weights that it meets.
 
@@ -165,7 +169,7 @@ A panic reports any of these, and the proofs rely on that.
 - A fraction is reduced without a remainder.
 
 ## What's only tested
-- **The order of the search, and its budget.** It's compared run for run with a plain search, on generated functions that have retry loops, endless loops, dice of up to 2^62 sides and sequences of dozens of rolls. Their true probabilities are worked out another way, and have to lie within the bounds. That also covers an example being the most probable one, and the few lines that call your function and pass on its outcome. Searches of many different dice are timed against their rolls.
+- **The order of the search, and its budget.** It's compared run for run with a plain search, on generated functions that have retry loops, endless loops, dice of up to 2^62 sides and sequences of dozens of rolls. Their true probabilities are worked out another way, and have to lie within the bounds. That also covers an example being the most probable one, and the few lines that call your function and pass on its outcome. Searches of many different dice are timed against their rolls, and draws from long fractions against a plain loop. The memory of searches with many denominators is compared with that of one with few.
 - **The same for weighted rolls,** on generated processes of three stages that loop, mix every kind of roll and draw from unfinished odds. That covers the limits that an effort records, and that rolls with the same probabilities count as the same.
 - **Real dice, when a total is too large for an Int.** Their plain rolls are searched to within 1e-23, and the weights have to lie within those bounds.
 - **Stopping a function that catches failures,** whether it catches some of them or does so at each level of a recursion.
