@@ -132,6 +132,8 @@ pub fn given_on_both(
   proof rests_compare(dropped, kept, mine, truly_dropped, true_odds.whole.value(), theirs)
   prove kept > 0
   narrowed = try given_one_of(known, allowed)
+
+  // Each outcome's weight is understated, and what it's divided by is overstated.
   prove every outcome: Int {
     narrowed.weight_of(outcome) * true_odds.whole.value() <= true_odds.weight_of(outcome) * kept
   } by {

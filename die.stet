@@ -186,7 +186,6 @@ fn Weights.heaviest_first(self) -> List<Size> {
 
   var order = List<Size>()
   for face in 0..@sides() {
-    invariant order.all_distinct(done => done)
     invariant every done in order { done < face and @weight_of(done) > 0 }
 
     if @allows(face) { order.push(face) }

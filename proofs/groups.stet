@@ -11,6 +11,7 @@ internal proof fn others_have_the_rest(odds: Odds<Int>, outcome: Int) {
   claim odds.weight_of(outcome) + odds.weight_where(other => other != outcome)
     == odds.whole.value() - odds.remainder.value()
 
+  // The outcome is a group of one, and the others are all that don't pass.
   weights_split(odds, other => other == outcome)
 }
 
@@ -52,6 +53,8 @@ proof fn first_are_understated(
   if count > 0 {
     last = known.entries()[count - 1].key
     first_are_understated(known, truth, passes, count - 1)
+
+    // The group gains just that outcome's weight.
     weight_of_one(truth, last)
     prove known.weight_of(last) == known.entries()[count - 1].value.value()
     prove every outcome: Int {

@@ -138,13 +138,7 @@ proof fn runs_fit(plan: Plan, runs: [Finished<Int>], outcome: Int, whole: Int, s
     reaches_enough(plan, last.rolls, last.outcome, whole)
 
     // The search credited the run with no more than its true probability.
-    prove reaching(plan, last.rolls, whole) * searched >= share(last.rolls, searched) * whole by {
-      scaled_up(
-        whole * ways(last.rolls),
-        reaching(plan, last.rolls, whole) * combinations(last.rolls),
-        searched,
-      )
-    }
+    prove reaching(plan, last.rolls, whole) * searched >= share(last.rolls, searched) * whole
 
     prove every run in earlier { leads_to(pruned(plan, last.rolls), run.rolls, run.outcome) } by {
       pruning_keeps(plan, last.rolls, last.outcome, run.rolls, run.outcome)
