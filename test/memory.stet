@@ -18,7 +18,7 @@ fn check_raffles(edit rng: random.Rng, baseline: Int) {
   for (holders, prizes) in [(450, 2), (60, 3), (22, 4)] {
     most = 1 << (20 + rng.below(20))
     found = raffle(List.filled_by(holders, _ => 1 + rng.below(most)), prizes).odds
-    others = found.given(winners => winners[0] == 0)
+    others = found.given(winners => winners.first() == 0)
     if not odds.explore((edit dice) => dice.draw(others)[1]).odds.is_exact() {
       panic("a draw from exact odds is exact")
     }
