@@ -81,7 +81,7 @@ Console.print("{winners.bounds(2)}")  // 1491/248503
 | `dice.pick(weights)` | Returns a position in a list of Ints, from 0, in proportion to its weight. That's also its face. |
 | `dice.draw(odds)` | Returns an outcome of a target or a search, with its probability. Its face is its position in `odds.outcomes()`. |
 | `odds.explore(function, budget)` | Tries each sequence of rolls, with the most probable first. The budget is optional. Print the result for a report. |
-| `found.odds.outcomes()` | Lists the outcomes that were seen. |
+| `found.odds.outcomes()` | Lists the outcomes that were seen, in the order found. |
 | `found.odds.probability(outcome)` | Returns an exact `Fraction`, or none if something is unexplored. |
 | `found.odds.bounds(outcome)` | Returns a `low` and a `high`, even for an outcome that wasn't seen. |
 | `found.odds.unexplored()` | Returns the probability of all that wasn't followed to its end. Given a condition, it's the most that this can be. |
@@ -98,7 +98,7 @@ A source of your own only needs `below` to be `Dice`, and the other rolls are ma
 | Verdict | What it means |
 |-|-|
 | `:matches` | Nothing is unexplored, and every probability is exactly the target's. |
-| `:biased(differences)` | For each of these outcomes, the target lies outside the bounds. |
+| `:biased(differences)` | For each of these outcomes, the target lies outside the bounds. The widest gap comes first. |
 | `:undecided(most)` | No bias was proven, and no outcome is off by more than `most`. Against an exact target, that's the unexplored remainder. This is the best that a retry loop can get, so check that `most` is small. |
 
 ## Budgets
@@ -115,6 +115,8 @@ Long sequences, many stages and many different dice make fractions with thousand
 - **An outcome that adds up different denominators is as long as all of the search's put together.** If the raffle of 99 holders returns its winners sorted, it takes 20 s and 1.5 GB, and larger weights take more.
 
 A pick reads its whole list in each run, and a draw doesn't, so for thousands of weights make `Odds` once, outside your function, and draw from them. A search keeps one copy of each different list of weights that it meets.
+
+A search's odds can be a constant, unless their weights take more than 8 MB when they're written out over one denominator.
 
 ## Your function
 - **Its outcome has to work as a Map's key.** Turn a float into a number or a category first.
