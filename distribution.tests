@@ -67,6 +67,17 @@ test "bounds include both of their ends" {
   expect bounds.has(Fraction(sixths, 6)) == (2 <= sixths <= 4)
 }
 
+test "an exact probability is printed as a fraction while its denominator fits in 64 bits" {
+  (out_of, printed) = each(
+    (Nat.from_u64(u64.max_value()), "1/18446744073709551615"),
+    (Nat.from_u64(1).shl(64), "about 5.42101086243e-20"),
+  )
+
+  rare = Fraction.of(Nat.from_u64(1), out_of)
+  target = Odds.exactly([(0, rare), (1, try Fraction(1).checked_sub(rare))])
+  expect "{target.bounds(0)}" == printed
+}
+
 // Returns odds for the outcomes 0, 1 and so on, leaving out those that have no weight.
 fn partial_odds(weights: [u64], remainder: u64) -> Odds<Int> {
   require remainder > 0 or weights.any(weight => weight > 0)

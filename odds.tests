@@ -218,6 +218,13 @@ test "two unfinished searches are no further apart than one outcome's bounds all
   expect falling.compare_to(rising) == :undecided(Fraction(5, 8))
 }
 
+test "two searches that can't be equal are undecided if no one outcome shows it" {
+  low = explore((edit source) => source.below(3), Budget { max_sequences: 3 }).odds
+  high = explore((edit source) => 2 + source.below(3), Budget { max_sequences: 3 }).odds
+  expect low.compare_to(high) == :undecided(Fraction(2, 3))
+  expect high.compare_to(low) == :undecided(Fraction(2, 3))
+}
+
 test "an exact report has fractions and examples" {
   found = explore((edit source) => source.below(3) % 2)
   expect "{found}" == """
@@ -231,6 +238,19 @@ test "an exact report has fractions and examples" {
     biased:
       0: 2/3, expected 1/2 (too high by at least 0.166)
       1: 1/3, expected 1/2 (too low by at least 0.166)
+    """
+}
+
+test "a report prints outcomes that are text as they are, in the order found" {
+  found = explore((edit source) => {
+    if source.chance_of(1, 4) { "rare" } else { "common {source.below(2)}" }
+  })
+
+  expect "{found}" == """
+    common 0: 3/8, as with the rolls [0, 0]
+    common 1: 3/8, as with the rolls [0, 1]
+    rare: 1/4, as with the rolls [1]
+    exact after 5 sequences
     """
 }
 

@@ -50,6 +50,17 @@ test "the function's own failure is passed on, unless wrong rolls caused it" {
   expect replay([2], (edit dice) => picky(edit dice)) fails WrongRolls { used: 0, .. }
 }
 
+fn second_flip(edit dice: any Dice) -> Int {
+  if dice.below(2) == 0 { fail Unlucky {} }
+  dice.below(2)
+}
+
+test "a roll that's left over is refused after an outcome, but doesn't hide a failure" {
+  expect replay([0, 1], (edit dice) => second_flip(edit dice)) fails Unlucky {}
+  expect replay([1, 1, 0], (edit dice) => second_flip(edit dice)) fails WrongRolls(problem)
+    and "{problem}" == "after 2 rolls, the function returned, and there were some left"
+}
+
 test "the same function runs on a real generator" (seed: Int) {
   var rng = random.new(seed), twin = random.new(seed)
   expect two_dice(edit rng) == (1 + twin.below(6), twin.below(4))

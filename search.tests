@@ -1,4 +1,7 @@
 import random
+import runtime
+import sim
+import tasks
 import ./dice { Dice }
 import ./fraction { Fraction }
 
@@ -141,6 +144,18 @@ test "a function may run a search of its own" {
   }, Budget {})
 
   expect found.odds.outcomes() == [1, 2, 3] and found.odds.probability(2) == Fraction(1, 3)
+}
+
+test "an inner search that rolls the outer dice panics" {
+  sim.allow_panics(1)
+  expect tasks.isolated(() => {
+    _ = explore((edit outer) => {
+      explore((edit inner) => inner.below(2) + outer.below(2), Budget {}).odds.outcomes().size
+    }, Budget {})
+  }) fails tasks.StopReport { .. }
+
+  expect runtime.last_stop()?.message
+    == "a function that's being explored rolled the dice of another search"
 }
 
 type Flaky {}

@@ -137,6 +137,26 @@ test "real dice refuse unfinished odds before they roll" {
   expect source.draw(found.odds) fails UnfinishedOdds {}
 }
 
+test "real dice refuse unfinished odds whose total is too large for an Int" {
+  found = odds.explore(
+    (edit dice) => {
+      loop {
+        face = dice.between(1, 7)
+        if face <= 6 { return face }
+      }
+    },
+    Budget { max_rolls: 30 },
+  )
+
+  expect found.effort.sequences == 211
+  expect "{found.odds.unexplored()}" == "1/22539340290692258087863249"
+
+  var rng = random.new(1), twin = random.new(1)
+  expect rng.draw(found.odds) fails UnfinishedOdds(refusal)
+    and "{refusal}" == "the odds are unfinished, so real dice can't draw from them"
+  expect rng.next() == twin.next()
+}
+
 // This source had a `pick` and a `draw` before dice did.
 type Deck { top: Int }
 

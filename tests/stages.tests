@@ -83,6 +83,19 @@ test "what unfinished odds leave unexplored stays so, at no cost to the budget" 
   expect found.odds.bounds(each(0, 1)) == Bounds { low: Fraction(1, 8), high: Fraction(3, 8) }
 }
 
+test "two unfinished draws leave all that either of them does" {
+  first = half_a_die()
+  second = odds.explore((edit dice) => dice.below(10), Budget { max_sequences: 5 }).odds
+  found = odds.explore((edit dice) => {
+    _ = dice.draw(first)
+    _ = dice.draw(second)
+    0
+  })
+
+  expect found.odds.unexplored() == Fraction(4, 5)
+  expect found.effort == Effort { sequences: 21, hit_unfinished_draw: true }
+}
+
 test "a replay takes an unfinished draw, and real dice refuse it" {
   half = half_a_die()
   expect odds.replay([1, 3], (edit dice) => nine_or_parity(edit dice, half)) == 1
