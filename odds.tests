@@ -1,14 +1,8 @@
 import big { Nat }
+import ./test/samples { different, fisher_yates, naive_shuffle, retry }
+import ./tests/unfinished { half_a_die }
 
 fn two_dice(edit dice: any Dice) -> Int { dice.between(1, 6) + dice.between(1, 6) }
-
-// Makes a six-sided die from an eight-sided one, by rolling again after a 6 or a 7.
-fn six_from_eight(edit dice: any Dice) -> Int {
-  loop {
-    face = dice.below(8)
-    if face < 6 { return face }
-  }
-}
 
 fn flips_before_heads(edit dice: any Dice) -> Int {
   var tails = 0
@@ -48,7 +42,7 @@ test "a function that never rolls has one certain outcome" {
 
 test "a retry loop gets bounds" {
   // That's the empty sequence, the 8 with one roll, and the 16 with two.
-  found = explore((edit source) => six_from_eight(edit source), Budget { max_sequences: 25 })
+  found = explore((edit source) => retry(edit source, 8, 6), Budget { max_sequences: 25 })
   expect found.odds.unexplored() == Fraction(1, 16)
   expect found.odds.bounds(3) == Bounds { low: Fraction(5, 32), high: Fraction(7, 32) }
   expect found.odds.probability(3) is none and found.example(3) == [3].list()
@@ -117,19 +111,6 @@ fn explore_two_types() -> (Size, Size) {
 
 test "one function can explore outcomes of two types" { expect explore_two_types() == (3, 2) }
 
-fn fisher_yates(edit source: any Dice, take cards: List<Int>) -> List<Int> {
-  var deck = cards
-  for at in reverse 1..deck.size { deck.swap(at, source.below(at + 1)) }
-  deck
-}
-
-// The classic mistake, which swaps each card with any card.
-fn naive_shuffle(edit source: any Dice, take cards: List<Int>) -> List<Int> {
-  var deck = cards
-  for at in 0..deck.size { deck.swap(at, source.below(deck.size)) }
-  deck
-}
-
 test "Fisher and Yates's shuffle is fair" {
   cards = each<List<Int>>([], [1], [1, 2, 3, 4, 5], [1, 2, 1, 2, 3])
   found = explore((edit source) => fisher_yates(edit source, cards))
@@ -154,8 +135,8 @@ test "the naive shuffle has its well-known bias, and its examples replay" {
 
 test "a list with too many orders is refused" {
   cards = each(
-    List.filled_by(52, card => card),
-    List.filled_by(11, card => card),
+    different(52),
+    different(11),
     List.filled_by(52, card => card / 26),
     List.filled(3_000, 0) + [1, 1],
   )
@@ -164,7 +145,7 @@ test "a list with too many orders is refused" {
 }
 
 test "a refusal gives the limit, and suggests a shorter list" {
-  expect orderings(List.filled_by(52, card => card)) fails problem
+  expect orderings(different(52)) fails problem
     and "{problem}"
       == "the list's orders would hold more than 50,000,000 items in all (max_items), so try a shorter list"
 }
@@ -203,13 +184,13 @@ test "a bias of one in 2^201 is found, but isn't alleged until it's proven" {
 }
 
 test "a fair retry loop is never called biased, whatever the budget" (max_sequences: u8) {
-  found = explore((edit source) => six_from_eight(edit source), Budget { max_sequences })
+  found = explore((edit source) => retry(edit source, 8, 6), Budget { max_sequences })
   verdict = found.odds.compare_to(Odds.uniform([0, 1, 2, 3, 4, 5]))
   expect verdict == :undecided(found.odds.unexplored())
 }
 
 test "two unfinished searches are no further apart than one outcome's bounds allow" {
-  rising = explore((edit source) => source.below(8), Budget { max_sequences: 5 }).odds
+  rising = half_a_die()
   falling = explore((edit source) => 7 - source.below(8), Budget { max_sequences: 7 }).odds
   expect rising.unexplored() == Fraction(1, 2) and falling.unexplored() == Fraction(1, 4)
   expect rising.bounds(0) == Bounds { low: Fraction(1, 8), high: Fraction(5, 8) }

@@ -38,7 +38,7 @@ fn paths(plan: Plan, rolls: [Int] = [], one_in: Int = 1) -> List<Path> {
   }
 }
 
-fn chance_of(color: Color, among: [Path]) -> Fraction {
+fn probability_of(color: Color, among: [Path]) -> Fraction {
   var sum = Fraction(0)
   for path in among {
     if path.color == color { sum = sum.add(Fraction(1, path.one_in)) }
@@ -70,8 +70,8 @@ fn check_against_model(plan: Plan, budget: Budget) {
   var sum = found.odds.unexplored()
   for color in Color.all {
     bounds = found.odds.bounds(color)
-    expect bounds.has(chance_of(color, all))
-    expect bounds.low == chance_of(color, tried)
+    expect bounds.has(probability_of(color, all))
+    expect bounds.low == probability_of(color, tried)
     expect bounds.high == bounds.low.add(found.odds.unexplored())
     expect found.example(color) == tried.first_where(path => path.color == color)?.rolls
     sum = sum.add(bounds.low)

@@ -1,5 +1,6 @@
 // Puts conditions on the largest odds that the default limits allow.
 import odds { Dice, Fraction, Odds }
+import ./samples { different }
 
 // Times just the condition, and not the making of the odds that it's put on.
 fn given_within<T: Key + Copy + Owned>(
@@ -16,7 +17,7 @@ fn given_within<T: Key + Copy + Owned>(
 }
 
 fn check_no_card_in_place(cards: Size, count: Size, limit: Duration) {
-  fair = Odds.uniform(odds.orderings(List.filled_by(cards, card => card)))
+  fair = Odds.uniform(odds.orderings(different(cards)))
   moved = given_within(limit, fair, deck => every at, card in deck { card != at })
   decks = moved.outcomes()
   if decks.size != count { panic("{cards} cards gave {decks.size} orders") }

@@ -1,20 +1,7 @@
 // Runs searches that use most of the default budget or more, which is too slow for an ordinary
 // test.
 import odds { Budget, Dice, Fraction, Odds }
-
-fn shuffle(edit dice: any Dice, size: Size) -> List<Int> {
-  var deck = List.filled_by(size, card => card)
-  for at in reverse 1..size { deck.swap(at, dice.below(at + 1)) }
-  deck
-}
-
-// Rolls until it gets a face below `kept`.
-fn retry(edit dice: any Dice, sides: Int, kept: Int) -> Int {
-  loop {
-    face = dice.below(sides)
-    if face < kept { return face }
-  }
-}
+import ./samples { different, fisher_yates, retry }
 
 fn sum_of_dice(count: Size) -> Odds<Int> {
   found = odds.explore((edit dice) => {
@@ -26,19 +13,19 @@ fn sum_of_dice(count: Size) -> Odds<Int> {
   found.odds
 }
 
-fn uniform_below(count: Size) -> Odds<Int> { Odds.uniform(List.filled_by(count, face => face)) }
+fn uniform_below(count: Size) -> Odds<Int> { Odds.uniform(different(count)) }
 
 fn check(is_true: Bool, what: Str) {
   if not is_true { panic("it isn't true that {what}") }
 }
 
 fn main() {
-  nine = odds.explore((edit dice) => shuffle(edit dice, 9))
-  orders = odds.orderings(List.filled_by(9, card => card))
+  nine = odds.explore((edit dice) => fisher_yates(edit dice, different(9)))
+  orders = odds.orderings(different(9))
   check(orders.size == 362_880, "nine cards have 9! orders")
   check(nine.odds.compare_to(Odds.uniform(orders)) is :matches, "nine cards are shuffled fairly")
 
-  deck = odds.explore((edit dice) => shuffle(edit dice, 52))
+  deck = odds.explore((edit dice) => fisher_yates(edit dice, different(52)))
   check(deck.odds.unexplored() == Fraction(1), "nothing is known about a full deck")
 
   wide = odds.explore((edit dice) => retry(edit dice, 8, 6))

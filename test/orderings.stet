@@ -1,5 +1,6 @@
 // Lists the most orders that the default limit allows, and checks that refusals are quick.
-import odds { Dice, Odds, TooManyItems }
+import odds { Odds, TooManyItems }
+import ./samples { different, naive_shuffle }
 
 fn check_refused(what: Str, cards: [Int]) {
   start = Clock.monotonic()
@@ -16,16 +17,9 @@ fn check_count(what: Str, orders: [List<Int>], count: Size) {
   if orders.size != count { panic("{what} gave {orders.size} orders") }
 }
 
-fn different(count: Size) -> List<Int> { List.filled_by(count, card => card) }
-
 // The README's example, as a newcomer would try it.
 fn judge_shuffle(cards: [Int]) -> Text {
-  found = odds.explore((edit dice) => {
-    var deck = copy cards
-    for at in 0..deck.size { deck.swap(at, dice.below(deck.size)) }
-    deck
-  })
-
+  found = odds.explore((edit dice) => naive_shuffle(edit dice, cards))
   orders = odds.orderings(cards) catch problem { return "{problem}" }
   "{found.odds.compare_to(Odds.uniform(orders))}"
 }

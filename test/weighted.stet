@@ -2,6 +2,7 @@
 // Each would take minutes if a run or a fork had to go through all of a draw's weights.
 import odds { Dice, Fraction, Odds }
 import random
+import ./samples { different, from_bytes, open_chests }
 
 // Each takes a few seconds at most. The rest is room for a busy machine.
 const time_limit = 60s
@@ -14,20 +15,7 @@ fn check<E>(what: Str, is_true: fn() -> Bool fails E) {
   Console.print("{taken}: {what}")
 }
 
-fn different(count: Size) -> List<Int> { List.filled_by(count, card => card) }
-
 fn rising(count: Size) -> Odds<Int> { Odds.weighted(List.filled_by(count, at => (at, at + 1))) }
-
-fn from_bytes(count: Int) -> Odds<Int> {
-  found = odds.explore((edit dice) => {
-    loop {
-      face = dice.below(256)
-      if face < 256 - 256 % count { return face % count }
-    }
-  })
-
-  found.odds
-}
 
 fn check_draws() {
   check("a draw from the orders of nine cards has a fair top card", () => {
@@ -51,7 +39,10 @@ fn check_draws() {
   })
 
   check("eight cards that are shuffled with retried bytes are within 1e-9 of fair", () => {
-    helpers = [8, 7, 6, 5, 4, 3, 2].list().map(count => from_bytes(count))
+    helpers = [8, 7, 6, 5, 4, 3, 2].list().map(count => {
+      odds.explore((edit dice) => from_bytes(edit dice, count)).odds
+    })
+
     found = odds.explore((edit dice) => {
       var deck = different(8)
       for at, helper in helpers { deck.swap(7 - at, dice.draw(helper)) }
@@ -71,12 +62,7 @@ fn check_draws() {
 
 fn check_picks() {
   check("eighteen chests are exact", () => {
-    found = odds.explore((edit dice) => {
-      var prizes = 0
-      for _ in 0..18 { prizes += Int(dice.chance_of(6, 1_000)) }
-      prizes
-    })
-
+    found = odds.explore((edit dice) => open_chests(edit dice, 18))
     found.odds.is_exact() and found.effort.sequences == (1 << 19) - 1
   })
 

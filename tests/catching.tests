@@ -2,6 +2,7 @@
 // that stops it.
 import odds { Budget, Dice, Fraction, WrongRolls }
 import ./machines { Color, Machine, Shape, generated, sides_of, state_after }
+import ./unfinished { half_a_die }
 
 type Rejected {}
 
@@ -12,27 +13,27 @@ fn counted_roll(edit dice: any Dice, sides: Int, edit rolls: Int) -> Int {
   dice.below(sides)
 }
 
-fn pick(edit dice: any Dice) -> Int {
+fn nonzero_face(edit dice: any Dice) -> Int {
   face = dice.below(3)
   if face == 0 { fail Rejected {} }
   face
 }
 
-// Falls back on 0 if the pick fails, and then waits for a rare face.
-fn pick_then_wait(edit dice: any Dice) -> Int {
-  picked = pick(edit dice) catch _ { 0 }
+// Falls back on 0 if the first roll fails, and then waits for a rare face.
+fn fall_back_then_wait(edit dice: any Dice) -> Int {
+  face = nonzero_face(edit dice) catch _ { 0 }
   var rolls = 0
   while counted_roll(edit dice, 1 << 40, edit rolls) != 1 {}
-  picked
+  face
 }
 
 test "a long loop after a catch gets bounds" {
-  found = odds.explore((edit dice) => pick_then_wait(edit dice), Budget { max_sequences: 10 })
+  found = odds.explore((edit dice) => fall_back_then_wait(edit dice), Budget { max_sequences: 10 })
   expect found.odds.bounds(0).low == Fraction(1, 3 << 40) and found.effort.hit_max_sequences
 }
 
 test "a long loop after a catch doesn't keep wrong rolls from being reported" {
-  expect odds.replay([7], (edit dice) => pick_then_wait(edit dice)) fails WrongRolls {
+  expect odds.replay([7], (edit dice) => fall_back_then_wait(edit dice)) fails WrongRolls {
     used: 0,
     reason: :out_of_range,
   }
@@ -124,7 +125,7 @@ test "a loop that retries every failure gets to its end, however long an attempt
 }
 
 test "a loop that retries every failure of a weighted roll gets to its end" {
-  half = odds.explore((edit dice) => dice.below(8), Budget { max_sequences: 5 }).odds
+  half = half_a_die()
   found = odds.explore((edit dice) => {
     loop {
       return (dice.chance_of(1, 3), dice.pick([0, 2, 1]), dice.draw(half)) catch _ { continue }

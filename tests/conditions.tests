@@ -1,6 +1,8 @@
 // Puts conditions on the odds of searches and targets.
 import odds { Bounds, Budget, Dice, Effort, Fraction, ImpossibleCondition, Odds }
 import random
+import ../test/samples { naive_shuffle, open_chests, retry }
+import ./unfinished { half_a_die }
 
 fn listed<T: Key + Copy + Owned>(source: Odds<T>) -> List<(T, Text)> {
   source.outcomes().map(outcome => (outcome, "{source.bounds(outcome)}"))
@@ -24,15 +26,7 @@ test "a pair of dice with a six has 11 outcomes, and the search keeps its own" {
 }
 
 test "a player who wins anything from three chests seldom wins twice" {
-  chests = odds.explore((edit dice) => {
-    var prizes = 0
-    for _ in 0..3 {
-      if dice.chance_of(6, 1_000) { prizes += 1 }
-    }
-
-    prizes
-  })
-
+  chests = odds.explore((edit dice) => open_chests(edit dice, 3))
   expect listed(chests.odds.given(prizes => prizes >= 1))
     == [(1, "247009/248503"), (2, "1491/248503"), (3, "3/248503")]
 }
@@ -45,12 +39,7 @@ test "two flips of a biased coin are fair, given that they differ" {
 }
 
 test "the naive shuffle is still biased, given that the first card has moved" {
-  found = odds.explore((edit dice) => {
-    var deck: List<Int> = [1, 2, 3]
-    for at in 0..deck.size { deck.swap(at, dice.below(deck.size)) }
-    deck
-  })
-
+  found = odds.explore((edit dice) => naive_shuffle(edit dice, [1, 2, 3]))
   fair = Odds.uniform(odds.orderings([1, 2, 3])).given(deck => deck[0] != 1)
   expect "{found.odds.given(deck => deck[0] != 1).compare_to(fair)}" == """
     biased:
@@ -115,11 +104,6 @@ test "a further condition narrows the odds again" {
   expect listed(even.given(number => number > 6)) == [(8, "1/3"), (10, "1/3"), (12, "1/3")]
 }
 
-// The faces 0 to 3 of an eight-sided die, with the other half unexplored.
-fn half_a_die() -> Odds<Int> {
-  odds.explore((edit dice) => dice.below(8), Budget { max_sequences: 5 }).odds
-}
-
 test "unfinished odds stay so, since any of their remainder may pass" {
   even = half_a_die().given(face => face % 2 == 0)
   expect even.outcomes() == [0, 2] and even.probability(0) is none
@@ -139,16 +123,7 @@ test "a condition that only unexplored rolls could meet isn't called impossible"
 }
 
 test "a retry loop doesn't refuse a condition, even one that it can never meet" {
-  found = odds.explore(
-    (edit dice) => {
-      loop {
-        face = dice.between(1, 8)
-        if face <= 6 { return face }
-      }
-    },
-    Budget { max_sequences: 10_000 },
-  )
-
+  found = odds.explore((edit dice) => 1 + retry(edit dice, 8, 6), Budget { max_sequences: 10_000 })
   seven = found.odds.given(face => face == 7)
   expect seven.outcomes().is_empty()
   expect seven.bounds(each(7, 1)) == Bounds { low: Fraction(0), high: Fraction(1) }

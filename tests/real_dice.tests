@@ -3,6 +3,7 @@
 import big { Nat }
 import odds { Budget, Dice, Fraction, Odds, UnfinishedOdds }
 import random
+import ../test/samples { retry }
 
 // A user's own source. It can't hold a search's dice, so it fails when it needs another roll.
 type PlainSource { faces: List<Int>, used: Size = 0 }
@@ -138,16 +139,7 @@ test "real dice refuse unfinished odds before they roll" {
 }
 
 test "real dice refuse unfinished odds whose total is too large for an Int" {
-  found = odds.explore(
-    (edit dice) => {
-      loop {
-        face = dice.between(1, 7)
-        if face <= 6 { return face }
-      }
-    },
-    Budget { max_rolls: 30 },
-  )
-
+  found = odds.explore((edit dice) => 1 + retry(edit dice, 7, 6), Budget { max_rolls: 30 })
   expect found.effort.sequences == 211
   expect "{found.odds.unexplored()}" == "1/22539340290692258087863249"
 
@@ -157,7 +149,7 @@ test "real dice refuse unfinished odds whose total is too large for an Int" {
   expect rng.next() == twin.next()
 }
 
-// This source had a `pick` and a `draw` before dice did.
+// A source whose own methods have the names of two of the rolls.
 type Deck { top: Int }
 
 fn Deck.pick(self) -> Int { @top }
@@ -169,7 +161,7 @@ Deck is Dice {
 
 fn pick_then_draw(edit dice: any Dice) -> (Int, Int) { (dice.pick([1, 1, 0]), dice.draw(loot)) }
 
-test "a source keeps its own methods, and gets the new rolls too" {
+test "a source keeps its own pick and draw, and has those of any dice too" {
   var deck = Deck { top: 7 }
   expect (deck.pick(), deck.draw()) == (7, 7) and pick_then_draw(edit deck) == (1, 10)
 }

@@ -5,6 +5,8 @@ import odds {
   WrongRolls,
 }
 import random
+import ../test/samples { different, from_bytes }
+import ./unfinished { half_a_die }
 
 fn sum_of_dice(count: Int) -> Exploration<Int> {
   var so_far = Odds.uniform([0])
@@ -60,11 +62,6 @@ test "a draw's face is its outcome's position, and one of weight 0 costs nothing
   found = odds.explore((edit dice) => dice.draw(target))
   expect found.odds.outcomes() == [10, 70] and found.effort == Effort { sequences: 3 }
   expect found.example(10) == [2].list() and found.odds.compare_to(target) == :matches
-}
-
-// The faces 0 to 3 of an eight-sided die, with the other half unexplored.
-fn half_a_die() -> Odds<Int> {
-  odds.explore((edit dice) => dice.below(8), Budget { max_sequences: 5 }).odds
 }
 
 fn nine_or_parity(edit dice: any Dice, earlier: Odds<Int>) -> Int {
@@ -138,13 +135,6 @@ test limits {
   1, 0  => "max_rolls"
 }
 
-fn from_bytes(edit dice: any Dice, count: Int, is_retrying: Bool) -> Int {
-  loop {
-    face = dice.below(256)
-    if not is_retrying or face < 256 - 256 % count { return face % count }
-  }
-}
-
 fn shuffle_from_bytes(is_retrying: Bool) -> Exploration<List<Int>> {
   var helpers = List<Odds<Int>>()
   for count in [4, 3, 2] {
@@ -175,7 +165,7 @@ test "a shuffle from bytes that aren't retried is biased" {
 
 test "a draw from the orders of eight cards gives a fair top card" {
   set_time_limit(120s)
-  cards = List.filled_by(8, card => card)
+  cards = different(8)
   fair = Odds.uniform(odds.orderings(cards))
   found = odds.explore((edit dice) => dice.draw(fair)[0])
   expect found.odds.compare_to(Odds.uniform(cards)) == :matches

@@ -3,24 +3,16 @@ import odds { Budget, Dice, Effort, Fraction, Unrepeatable, WrongRolls }
 import random
 import sim
 import tasks
-
-fn prizes(edit dice: any Dice, chests: Int) -> Int {
-  var count = 0
-  for _ in 0..chests {
-    if dice.chance_of(6, 1_000) { count += 1 }
-  }
-
-  count
-}
+import ../test/samples { open_chests }
 
 test "a chance costs two sequences, however small it is" {
-  three = odds.explore((edit dice) => prizes(edit dice, 3))
+  three = odds.explore((edit dice) => open_chests(edit dice, 3))
   expect three.odds.is_exact() and three.effort == Effort { sequences: 15 }
   expect three.odds.probability(1) == Fraction(2_223_081, 125_000_000)
   expect three.odds.probability(3) == Fraction(27, 125_000_000)
   expect three.example(1) == [0, 0, 1].list()
 
-  ten = odds.explore((edit dice) => prizes(edit dice, 10))
+  ten = odds.explore((edit dice) => open_chests(edit dice, 10))
   expect ten.odds.is_exact() and ten.effort == Effort { sequences: 2_047 }
 }
 
