@@ -1,7 +1,7 @@
 // Searches functions that keep a count between calls, and so have no odds of their own.
 import odds { Behavior, Budget, Dice, Effort, Fraction, Unrepeatable }
 import random
-import ./machines { last_runs }
+import ./agreement { last_runs }
 
 // Wins on a chance in 1,000, or else once it has missed `pity` times in a row.
 fn pull(edit dice: any Dice, edit misses: Int, wins: Int, pity: Int) -> Bool {

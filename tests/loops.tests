@@ -1,7 +1,8 @@
 // Compares the search with a plain one, and with the true probabilities, on functions that loop.
 import odds { Budget, Dice, Effort, Fraction, Odds }
+import ./agreement { Tried, check_agreement }
 import ./machines {
-  Band, Color, Machine, Shape, generated, last_runs, run, sides_of, state_after, true_chance,
+  Band, Color, Machine, Shape, generated, run, sides_of, state_after, true_chance,
 }
 
 data Path { rolls: List<Int>, chance: Fraction, at: Size }
@@ -34,53 +35,32 @@ fn face_chance(machine: Machine, path: Path) -> Fraction {
 }
 
 fn check_against_model(machine: Machine, budget: Budget) {
-  var runs = List<List<Int>>()
+  var runs = List<List<Int>>(), seen = List<Int>()
   found = odds.explore((edit dice) => {
     runs.push([])
     run(machine, edit dice, edit runs[runs.size - 1])
   }, budget)
 
-  // Each sequence is run once, each finished one again, and then the examples are checked.
   paths = plain_search(machine, budget)
-  tried = paths.first_items(budget.max_sequences)
-  var expected = List<List<Int>>(), examples = Map<Color, List<Int>>()
-  var settled = List.filled(Color.all.size, Fraction(0))
-  for path in tried {
-    expected.push(path.rolls)
-    if machine[path.at] is :give(color) {
-      expected.push(path.rolls)
-      _ = examples.get_or_insert(color, path.rolls)
-      settled[Int(color)] = settled[Int(color)].add(path.chance)
-    }
-  }
+  tried = paths.first_items(budget.max_sequences).map(path => Tried {
+    rolls: path.rolls,
+    chance: path.chance,
+    color: if machine[path.at] is :give(color) { color } else { none },
+  })
 
-  expect runs == expected + last_runs(examples.values())
-  expect found.odds.outcomes() == examples.keys()
-  expect found.effort == Effort {
+  effort = Effort {
     sequences: tried.size,
     hit_max_sequences: tried.size < paths.size,
-    hit_max_rolls: tried.any(
-      path => path.rolls.size == budget.max_rolls and machine[path.at] is :roll(_)
-    ),
+    hit_max_rolls: tried.any(path => path.rolls.size == budget.max_rolls and path.color is none),
   }
 
-  var sum = found.odds.unexplored()
+  check_agreement(found, runs, tried, effort, rolls => {
+    odds.replay(rolls, (edit dice) => run(machine, edit dice, edit seen))
+  })
+
   for color in Color.all {
-    bounds = found.odds.bounds(color)
-    expect bounds.has(true_chance(machine, color))
-    expect bounds.low == settled[Int(color)]
-    expect bounds.high == bounds.low.add(found.odds.unexplored())
-    expect found.example(color) == examples.get(color)
-    if found.example(color) is some(rolls) {
-      var seen = List<Int>()
-      expect odds.replay(rolls, (edit dice) => run(machine, edit dice, edit seen)) == color
-    }
-
-    sum = sum.add(bounds.low)
+    expect found.odds.bounds(color).has(true_chance(machine, color))
   }
-
-  expect sum == Fraction(1)
-  expect found.odds.is_exact() != (found.effort.hit_max_sequences or found.effort.hit_max_rolls)
 }
 
 test "the generated functions include long sequences, wide dice and retry loops" {

@@ -38,11 +38,6 @@ pub fn run(machine: Machine, edit dice: any Dice, edit seen: List<Int>) -> Color
   }
 }
 
-// The runs that end a search: each example once, and then each of the first ten 100 times in a row.
-pub fn last_runs(examples: [List<Int>]) -> List<List<Int>> {
-  examples + examples.first_items(10).flat_map(rolls => List.filled(100, rolls))
-}
-
 // A tangle's faces lead anywhere, so it has loops, some with no way out. A ladder's dice have just
 // one face that rolls again, so a small budget goes a long way down it.
 pub type Shape = tangle | ladder

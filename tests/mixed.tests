@@ -5,7 +5,8 @@ import odds {
   Budget, Dice, Effort, Exploration, Fraction, ImpossibleCondition, Odds, Unrepeatable, WrongRolls,
 }
 import random
-import ./machines { Color, chance_of_goal, last_runs }
+import ./agreement { Tried, check_agreement }
+import ./machines { Color, chance_of_goal }
 
 type Move = give(Color) | below(Int) | chance(Int, Int) | pick(List<Int>) | draw
 
@@ -99,9 +100,9 @@ const first_odds = Odds.weighted([(Color.blue, 1), (Color.red, 0), (Color.green,
 data Path { rolls: List<Int>, chance: Fraction, at: Size }
 
 // Lists the sequences that a search should try, in order. `waiting` is in the order of ties.
-fn plain_search(stage: Stage, earlier: Odds<Color>, budget: Budget) -> (List<Path>, Effort) {
+fn plain_search(stage: Stage, earlier: Odds<Color>, budget: Budget) -> (List<Tried>, Effort) {
   var waiting: List<Path> = [Path { rolls: [], chance: Fraction(1), at: 0 }]
-  var tried = List<Path>(), effort = Effort {}
+  var tried = List<Tried>(), effort = Effort {}
   while not waiting.is_empty() and tried.size < budget.max_sequences {
     var best = 0
     for at, path in waiting {
@@ -109,9 +110,10 @@ fn plain_search(stage: Stage, earlier: Odds<Color>, budget: Budget) -> (List<Pat
     }
 
     path = waiting.remove(best)
-    tried.push(path)
     state = stage[path.at]
-    if state.move is :give(_) { continue }
+    color: Color? = if state.move is :give(given) { given } else { none }
+    tried.push(Tried { rolls: path.rolls, chance: path.chance, color })
+    if color is not none { continue }
     if path.rolls.size == budget.max_rolls {
       effort.hit_max_rolls = true
       continue
@@ -134,28 +136,10 @@ fn search_and_check(stage: Stage, earlier: Odds<Color>, budget: Budget) -> Explo
     run(stage, earlier, edit dice, edit runs[runs.size - 1])
   }, budget)
 
-  // Each sequence is run once, each finished one again, and then the examples are checked.
   (tried, effort) = plain_search(stage, earlier, budget)
-  var expected = List<List<Int>>(), examples = Map<Color, List<Int>>()
-  var settled = List.filled(3, Fraction(0))
-  for path in tried {
-    expected.push(path.rolls)
-    if stage[path.at].move is :give(color) {
-      expected.push(path.rolls)
-      _ = examples.get_or_insert(color, path.rolls)
-      settled[Int(color)] = settled[Int(color)].add(path.chance)
-    }
-  }
-
-  expect runs == expected + last_runs(examples.values()) and found.effort == effort
-  expect found.odds.outcomes() == examples.keys()
-  expect found.odds.is_exact() == (effort == Effort { sequences: tried.size })
-  expect Color.all.map(color => found.odds.bounds(color).low) == settled
-  expect found.odds.unexplored().add(settled[0]).add(settled[1]).add(settled[2]) == Fraction(1)
-  for color, rolls in examples {
-    expect found.example(color) == rolls
-    expect odds.replay(rolls, (edit dice) => run(stage, earlier, edit dice, edit seen)) == color
-  }
+  check_agreement(found, runs, tried, effort, rolls => {
+    odds.replay(rolls, (edit dice) => run(stage, earlier, edit dice, edit seen))
+  })
 
   found
 }
