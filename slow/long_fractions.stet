@@ -1,26 +1,43 @@
 // Holds the largest searches with long fractions to their limits of time and memory. Those are for
-// an optimized build on an idle machine, so run this by hand:
-//     stet build slow/long_fractions.stet -o tmp/slow && tmp/slow
+// an optimized build on an idle machine, so run this by hand. A process has just one peak of
+// memory, so each search gets its own:
+//     stet build slow/long_fractions.stet -o tmp/slow
+//     for search in raffle parts chests survival; do tmp/slow $search; done
 import odds { Budget }
-import ../test/cost { check_within }
+import ../test/checks { check, check_peak_memory, finish_within }
 import ../test/processes { cubes, failures, first_failure, prizes_in, raffle }
 
-fn main() {
-  check_within("a raffle of 99 holders, with its report,", 30s, 2_000, () => {
-    report = "{raffle(cubes(99), 3)}"
-    if not report.ends_with("exact after 950,896 sequences") { panic("the raffle isn't exact") }
-  })
+const most_megabytes = 2_000
 
-  check_within("counting failures among 1,000 parts", 77s, 2_000, () => {
-    found = failures(1_000, Budget {}, (part, _) => (part, 1_000_000))
-    if "{found.odds.bounds(0)}" != "0.60612623847 to 0.691718110565" { panic("the bounds changed") }
-  })
+table Search | what: Str                                         | limit: Duration {
+  raffle     | "a raffle of 99 holders with its report"          | 30s
+  parts      | "counting failures among 1,000 parts"             | 77s
+  chests     | "counting prizes in 2,000 chests"                 | 30s
+  survival   | "drawing twice from a survival table of 730 days" | 45s
+}
 
-  check_within("counting prizes in 2,000 chests", 30s, none, () => {
-    if prizes_in(2_000).outcomes().size != 2_001 { panic("each number of prizes can happen") }
-  })
+fn Search.run(self) {
+  match self {
+    :raffle => {
+      report = "{raffle(cubes(99), 3)}"
+      check(report.ends_with("exact after 950,896 sequences"), "the raffle is exact")
+    }
+    :parts => {
+      found = failures(1_000, Budget {}, (part, _) => (part, 1_000_000))
+      check("{found.odds.bounds(0)}" == "0.60612623847 to 0.691718110565", "the bounds are right")
+    }
+    :chests => check(prizes_in(2_000).outcomes().size == 2_001, "each number of prizes can happen")
+    :survival => check(first_failure(730).odds.is_exact(), "the budget covers every pair of days")
+  }
+}
 
-  check_within("two draws from a survival table of 730 days", 45s, none, () => {
-    if not first_failure(730).odds.is_exact() { panic("the budget covers every pair of days") }
-  })
+fn main() -> u8 {
+  search = (if Env.args() is [name] { Search.from_name(name) } else { none }) else {
+    Log.line("name one search: raffle, parts, chests or survival")
+    return 2
+  }
+
+  finish_within(search.what, search.limit, () => search.run())
+  check_peak_memory(search.what, most_megabytes)
+  0
 }

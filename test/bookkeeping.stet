@@ -2,6 +2,7 @@
 // It's timed against the same rolls on a real generator, so the machine's speed doesn't matter.
 import odds { Budget, Dice, Odds }
 import random
+import ./checks { check, check_time, timed }
 
 // A search takes less time than its rolls would. The rest is room for a busy machine.
 const most_slowdown = 3
@@ -26,20 +27,19 @@ fn mixed_rows(seed: Int) -> List<List<Int>> {
 
 fn check_speed(what: Str, rows: [List<Int>], budget: Budget) {
   var searched = 0, rolled = 0, rng = random.new(1)
-  start = Clock.monotonic()
-  found = odds.explore((edit dice) => streak(edit dice, rows, edit searched), budget)
-  middle = Clock.monotonic()
-  while rolled < searched { _ = streak(edit rng, rows, edit rolled) }
-  (search, plain) = (middle - start, Clock.monotonic() - middle)
-  if search > plain * most_slowdown {
-    panic("the search of {what} took {search}, and its rolls take {plain}")
-  }
+  search = timed(() => odds.explore((edit dice) => streak(edit dice, rows, edit searched), budget))
+  plain = timed(() => {
+    while rolled < searched { _ = streak(edit rng, rows, edit rolled) }
+  })
+
+  check_time("the search of {what}", search.time, plain.time * most_slowdown)
 
   // Every row is equally likely, so each loop's tiny fractions have to add up to nearly the same.
-  verdict = found.odds.compare_to(Odds.uniform(List.filled_by(rows.size, row => row)))
-  if not (verdict is :undecided(most) and most.to_float() < 1e-100) {
-    panic("the search of {what} is {verdict}")
-  }
+  verdict = search.value.odds.compare_to(Odds.uniform(List.filled_by(rows.size, row => row)))
+  check(
+    verdict is :undecided(most) and most.to_float() < 1e-100,
+    "the search of {what} is within 1e-100 of even (it's {verdict})",
+  )
 }
 
 fn main() {

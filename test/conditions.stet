@@ -1,35 +1,29 @@
 // Puts conditions on the largest odds that the default limits allow.
 import odds { Dice, Fraction, Odds }
+import ./checks { check, finish_within }
 import ./samples { different }
-
-// Times just the condition, and not the making of the odds that it's put on.
-fn given_within<T: Key + Copy + Owned>(
-  limit: Duration,
-  source: Odds<T>,
-  condition: fn(T) -> Bool,
-) -> Odds<T> {
-  start = Clock.monotonic()
-  narrowed = source.given(condition)
-  taken = Clock.monotonic() - start
-  if taken > limit { panic("a condition took {taken}") }
-  Console.print("{taken}: {narrowed.outcomes().size} outcomes passed")
-  narrowed
-}
 
 fn check_no_card_in_place(cards: Size, count: Size, limit: Duration) {
   fair = Odds.uniform(odds.orderings(different(cards)))
-  moved = given_within(limit, fair, deck => every at, card in deck { card != at })
+  moved = finish_within("a condition on the orders of {cards} cards", limit, () => {
+    fair.given(deck => every at, card in deck { card != at })
+  })
+
   decks = moved.outcomes()
-  if decks.size != count { panic("{cards} cards gave {decks.size} orders") }
-  if not decks.all(deck => moved.probability(deck) == Fraction(1, count)) {
-    panic("the orders of {cards} cards aren't equally probable")
-  }
+  check(decks.size == count, "{count} orders of {cards} cards have none in place")
+  check(
+    decks.all(deck => moved.probability(deck) == Fraction(1, count)),
+    "the orders of {cards} cards are equally probable",
+  )
 }
 
 fn check_unfinished_search() {
   found = odds.explore((edit dice) => dice.below(2_000_000))
-  even = given_within(30s, found.odds, number => number % 2 == 0)
-  if not even.bounds(0).has(Fraction(1, 1_000_000)) { panic("0 has the bounds {even.bounds(0)}") }
+  even = finish_within("a condition on an unfinished search", 30s, () => {
+    found.odds.given(number => number % 2 == 0)
+  })
+
+  check(even.bounds(0).has(Fraction(1, 1_000_000)), "the bounds of 0 have its true probability")
 }
 
 fn main() {

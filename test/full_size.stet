@@ -1,6 +1,7 @@
 // Runs searches that use most of the default budget or more, which is too slow for an ordinary
 // test.
 import odds { Budget, Dice, Fraction, Odds }
+import ./checks { check }
 import ./samples { different, fisher_yates, retry }
 
 fn sum_of_dice(count: Size) -> Odds<Int> {
@@ -14,10 +15,6 @@ fn sum_of_dice(count: Size) -> Odds<Int> {
 }
 
 fn uniform_below(count: Size) -> Odds<Int> { Odds.uniform(different(count)) }
-
-fn check(is_true: Bool, what: Str) {
-  if not is_true { panic("it isn't true that {what}") }
-}
 
 fn main() {
   nine = odds.explore((edit dice) => fisher_yates(edit dice, different(9)))

@@ -1,20 +1,19 @@
 // Lists the most orders that the default limit allows, and checks that refusals are quick.
 import odds { Odds, TooManyItems }
+import ./checks { check, finish_within }
 import ./samples { different, naive_shuffle }
 
 fn check_refused(what: Str, cards: [Int]) {
-  start = Clock.monotonic()
-  orders = odds.orderings(cards) catch TooManyItems(_) {
-    taken = Clock.monotonic() - start
-    if taken > 1s { panic("refusing {what} took {taken}") }
-    return
-  }
+  is_refused = finish_within("refusing {what}", 1s, () => {
+    _ = odds.orderings(cards) catch TooManyItems(_) { return true }
+    false
+  })
 
-  panic("{what} gave {orders.size} orders")
+  check(is_refused, "{what} are refused")
 }
 
 fn check_count(what: Str, orders: [List<Int>], count: Size) {
-  if orders.size != count { panic("{what} gave {orders.size} orders") }
+  check(orders.size == count, "{what} gave {count} orders")
 }
 
 // The README's example, as a newcomer would try it.
@@ -26,7 +25,7 @@ fn judge_shuffle(cards: [Int]) -> Text {
 
 fn main() {
   printed = judge_shuffle(different(52))
-  if not printed.ends_with("try a shorter list") { panic("a full deck gave {printed}") }
+  check(printed.ends_with("try a shorter list"), "a full deck gets advice")
 
   check_refused("52 cards", different(52))
   check_refused("11 cards", different(11))

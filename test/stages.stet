@@ -3,7 +3,7 @@
 import big { Nat }
 import odds { Dice, Fraction, Odds }
 import random
-import ./cost { time_of }
+import ./checks { check, check_time, timed }
 
 // A search takes up to four times as long as both. The rest is room for a busy machine.
 const most_slowdown = 10
@@ -26,16 +26,13 @@ fn plain_loop(first: [Nat], second: [Nat]) {
     for j, b in second { sums[i + j] = sums[i + j].add(a.mul(b)) }
   }
 
-  if sums.all(sum => sum.is_zero()) { panic("some sum has weight") }
+  check(sums.any(sum => not sum.is_zero()), "some sum has weight")
 }
 
-fn check(what: Str, long: Duration, short: Duration, plain: Duration) {
-  Console.print("{what} took {long}, or {short} with short fractions, and a loop takes {plain}")
-  if long > (short + plain) * most_slowdown { panic("that's too slow") }
-}
+fn limit_for(short: Duration, plain: Duration) -> Duration { (short + plain) * most_slowdown }
 
 fn time_with_pick(table: Table, weights: [Int], is_pick_first: Bool) -> Duration {
-  time_of(() => {
+  searches = timed(() => {
     for _ in 0..30 {
       _ = odds.explore((edit dice) => {
         if is_pick_first { return dice.pick(weights) + dice.draw(table.odds) }
@@ -43,6 +40,8 @@ fn time_with_pick(table: Table, weights: [Int], is_pick_first: Bool) -> Duration
       })
     }
   })
+
+  searches.time
 }
 
 // A stage of a long sum adds a plain die, a chance or a pick to a draw.
@@ -51,27 +50,28 @@ fn check_sums(edit rng: random.Rng) {
     (size, bytes) = (1_000 + rng.below(1_000), 1_000 + rng.below(1_500))
     (long, short) = (table_of(edit rng, size, bytes), table_of(edit rng, size, 4))
     weights = List.filled_by(faces, _ => 1 + rng.below(heaviest))
-    plain = time_of(() => {
+    plain = timed(() => {
       for _ in 0..30 {
         plain_loop(long.weights, weights.map(weight => Nat.from_u64(u64(weight))))
       }
     })
 
     for is_pick_first in [false, true] {
-      check(
+      check_time(
         "adding a pick from {weights} to a draw",
         time_with_pick(long, weights, is_pick_first),
-        time_with_pick(short, weights, is_pick_first),
-        plain,
+        limit_for(time_with_pick(short, weights, is_pick_first), plain.time),
       )
     }
   }
 }
 
 fn time_of_pairs(first: Table, second: Table) -> Duration {
-  time_of(() => {
+  search = timed(() => {
     _ = odds.explore((edit dice) => dice.draw(first.odds) + dice.draw(second.odds))
   })
+
+  search.time
 }
 
 // Two draws from the same odds are tied with the same two in the other order.
@@ -80,11 +80,11 @@ fn check_pairs(edit rng: random.Rng) {
   long = [bytes, bytes, bytes * 2 / 3, bytes / 5].map(length => table_of(edit rng, size, length))
   short = List.filled_by(4, _ => table_of(edit rng, size, 4))
   for other, what in ["the same odds", "different odds", "shorter odds", "far shorter odds"] {
-    check(
+    plain = timed(() => plain_loop(long[0].weights, long[other].weights))
+    check_time(
       "a second draw from {what}",
       time_of_pairs(long[0], long[other]),
-      time_of_pairs(short[0], short[other]),
-      time_of(() => plain_loop(long[0].weights, long[other].weights)),
+      limit_for(time_of_pairs(short[0], short[other]), plain.time),
     )
   }
 }
