@@ -1,7 +1,7 @@
 // Runs a function on a sequence of rolls to see what it does next, and notices if it doesn't ask
 // for those rolls as it did before. A run can take just nanoseconds, so its steps are inlined.
 import ./dice { Dice }
-import ./die { Catalog, Die }
+import ./recorded_die { Catalog, Die }
 import ./distribution { Odds }
 import ./spare { Spare }
 

@@ -7,7 +7,7 @@ import ./account {
   shares_scale, ways,
 }
 import ./dice { Dice, are_weights }
-import ./die { Die }
+import ./recorded_die { Die }
 import ./distribution {
   Bounds, ImpossibleCondition, Odds, are_apart, covers_leads, groups_are_understated,
   is_furthest_apart, lead, others_have_the_rest, weights_split,

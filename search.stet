@@ -4,7 +4,7 @@ import ./account {
   share_of_all, shares_scale, ways,
 }
 import ./decimals { decimal }
-import ./die { Catalog, Die }
+import ./recorded_die { Catalog, Die }
 import ./distribution { Odds }
 import ./frontier { Frontier }
 import ./ledger { Ledger, LevelId, first_level, keeps_probability }

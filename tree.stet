@@ -1,6 +1,6 @@
 // The sequences of rolls that a search has reached. They share their beginnings, so each takes the
 // same room however long it is.
-import ./die { Die }
+import ./recorded_die { Die }
 import ./ledger { LevelId }
 import ./probe { Roll, roll_on }
 

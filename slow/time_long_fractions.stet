@@ -1,7 +1,7 @@
 // Holds the largest searches with long fractions to their limits of time and memory. Those are for
 // an optimized build on an idle machine, so run this by hand. A process has just one peak of
 // memory, so each search gets its own:
-//     stet build slow/long_fractions.stet -o tmp/slow
+//     stet build slow/time_long_fractions.stet -o tmp/slow
 //     for search in raffle parts chests survival; do tmp/slow $search; done
 import odds { Budget }
 import ../test/checks { check, check_peak_memory, finish_within }
