@@ -130,7 +130,7 @@ A search's odds can be a constant, unless their weights take more than 8 MB when
 **The search,** with any mix of rolls
 - The probabilities of the listed outcomes and the unexplored remainder add up to exactly one. The remainder is added up from the unfinished sequences, and not found by subtraction from one.
 - An outcome's lower bound is the sum of the probabilities of the counted runs that ended with it, and its upper bound is that plus the remainder. No two of those runs have the same rolls.
-- **The true probability lies within the bounds, whatever the budget,** for any function that does on those rolls what it was seen to do. truth.stet states this of a finite tree of rolls. A loop is unrolled to any depth, and the step from there to its limit isn't part of the proof.
+- **The true probability lies within the bounds, whatever the budget,** for any function that does on those rolls what it was seen to do. proofs/truth.stet states this of a finite tree of rolls. A loop is unrolled to any depth, and the step from there to its limit isn't part of the proof.
 - The bounds still hold when a function draws from an earlier search's odds, even unfinished ones, through any number of stages.
 - A search gives each face of a pick the probability of its weight, and each face of a draw its outcome's lower bound.
 - A run only follows a sequence while each roll is the same as the one that was recorded.
@@ -152,7 +152,7 @@ Wherever these rules involve a draw, they rest on two things that are only teste
 - Each one's lower bound, and the remainder, are divided by the most that the condition's probability can be. That's the lower bounds of all that pass, plus the remainder. So they still add up to exactly one.
 - It's refused exactly when nothing is unexplored and no outcome that passes can happen.
 - Two conditions, one after the other, give the same odds as one that asks for both, or else both ways are refused.
-- **The true probability, given the condition, lies within the new bounds,** through any number of conditions, and a later stage may draw from them. conditional.stet proves each step of that, for the same finite trees of rolls.
+- **The true probability, given the condition, lies within the new bounds,** through any number of conditions, and a later stage may draw from them. proofs/condition_laws.stet proves each step of that, for the same finite trees of rolls.
 
 **The parts**
 - A target that's accepted has the probabilities that it was given. `Odds.uniform` and `Odds.weighted` accept just the lists that have no repeat, no negative weight, and some weight.

@@ -1,5 +1,5 @@
 // Runs a function on each sequence of rolls, with the most probable first.
-import ./account {
+import ./proofs/account {
   Finished, accounts_for, are_distinct, are_whole, combinations, one_more_roll, share_is, share_of,
   share_of_all, shares_scale, ways,
 }
