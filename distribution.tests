@@ -1,6 +1,7 @@
 import random
 import ./dice { Dice }
-import ./search { Budget, explore }
+import ./exploration { Budget }
+import ./search { explore }
 
 test "a uniform target shares one equally" {
   target = Odds.uniform([4, 5, 6])

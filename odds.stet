@@ -6,6 +6,7 @@ pub module
 import ./arrangements
 import ./dice
 import ./distribution
+import ./exploration
 import ./fraction
 import ./probe
 import ./product
@@ -17,9 +18,9 @@ pub type UnfinishedOdds = dice.UnfinishedOdds
 pub type Fraction = fraction.Fraction
 
 pub type Behavior = probe.Behavior
-pub type Budget = search.Budget
-pub type Effort = search.Effort
-pub type Exploration<T: Key + Copy + Owned> = search.Exploration<T>
+pub type Budget = exploration.Budget
+pub type Effort = exploration.Effort
+pub type Exploration<T: Key + Copy + Owned> = exploration.Exploration<T>
 pub type Probe = probe.Probe
 pub type RunStopped = probe.RunStopped
 pub type Unrepeatable = probe.Unrepeatable

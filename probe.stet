@@ -1,8 +1,8 @@
 // Runs a function on a sequence of rolls to see what it does next, and notices if it doesn't ask
 // for those rolls as it did before. A run can take just nanoseconds, so its steps are inlined.
 import ./dice { Dice }
-import ./recorded_die { Catalog, Die }
 import ./distribution { Odds }
+import ./recorded_die { Catalog, Die }
 import ./spare { Spare }
 
 internal data Roll { die: Die, face: Int } where die.allows(face)

@@ -1,5 +1,6 @@
 import random
-import ./search { Budget, explore }
+import ./exploration { Budget }
+import ./search { explore }
 
 fn two_dice(edit dice: any Dice) -> (Int, Int) { (dice.between(1, 6), dice.below(4)) }
 

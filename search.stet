@@ -1,80 +1,15 @@
 // Runs a function on each sequence of rolls, with the most probable first.
-import ./proofs/account {
-  Finished, accounts_for, are_distinct, are_whole, combinations, one_more_roll, share_is, share_of,
-  share_of_all, shares_scale, ways,
-}
-import ./decimals { decimal }
-import ./recorded_die { Catalog, Die }
-import ./distribution { Odds }
+import ./exploration { Budget, Effort, Exploration, are_examples }
 import ./frontier { Frontier }
 import ./ledger { Ledger, LevelId, first_level, keeps_probability }
-import ./probe { Probe, Roll, RunStopped, Unrepeatable, confirm, discover, faces, roll_on }
+import ./probe { Probe, Roll, RunStopped, Unrepeatable, confirm, discover, roll_on }
+import ./proofs/account {
+  Finished, are_distinct, are_whole, combinations, one_more_roll, share_is, share_of, share_of_all,
+  shares_scale, ways,
+}
 import ./ratio { Ratio }
+import ./recorded_die { Catalog, Die }
 import ./tree { Fork, ForkId, Sequence, Tree, paths_differ }
-
-// How far a search may go. What lies beyond either limit becomes the unexplored remainder.
-pub data Budget {
-  // How many sequences of rolls to try, including those after which the function rolls again.
-  max_sequences: Size = 1_000_000,
-  // How many rolls one sequence may have.
-  max_rolls: Size = 1_000,
-}
-
-// How much of its budget a search used, and which limits kept it from finishing.
-pub data Effort {
-  sequences: Size = 0,
-  hit_max_sequences: Bool = false,
-  hit_max_rolls: Bool = false,
-  hit_unfinished_draw: Bool = false,
-}
-
-fn Effort.limits(self) -> Text {
-  var names = List<Str>()
-  if @hit_max_sequences { names.push("max_sequences") }
-  if @hit_max_rolls { names.push("max_rolls") }
-  if @hit_unfinished_draw { names.push("an unfinished draw") }
-  last = names.pop() else panic("only a limit leaves anything unexplored")
-  if names.is_empty() { last } else { "{names.join(", ")} and {last}" }
-}
-
-// What a search found.
-pub type Exploration<T: Key + Copy + Owned> {
-  pub readonly odds: Odds<T>,
-  pub readonly effort: Effort,
-  examples: Map<T, Sequence>,
-  tree: Tree,
-  // Each run that ended with an outcome.
-  internal readonly runs: ProofOnly<List<Finished<T>>>,
-}
-  claim accounts_for(@runs, @odds)
-  claim are_examples(@examples, @tree, @runs)
-
-// Returns the most probable of the rolls that led to an outcome, or none if it wasn't seen.
-pub fn Exploration.example(self, outcome: T) -> List<Int>? {
-  claim (result is not none) == any run in @runs { run.outcome == outcome }
-  claim if result is some(example) {
-    any run in @runs {
-      run.outcome == outcome and example == run.rolls.map(roll => roll.face)
-    }
-  }
-
-  faces(@tree.rolls(try @examples.get(outcome)))
-}
-
-// A line for each outcome, and then one that says if anything is unexplored.
-pub Exploration<T: Key + Copy + Owned + Shown> is Shown {
-  fn text(self) -> Text {
-    var report = ""
-    for outcome, sequence in @examples {
-      rolls = faces(@tree.rolls(sequence))
-      report.add("{outcome}: {@odds.bounds(outcome)}, as with the rolls {rolls}\n")
-    }
-
-    tried = "after {@effort.sequences.with_noun("sequence", "sequences")}"
-    if @odds.is_exact() { return "{report}exact {tried}" }
-    "{report}at most {decimal(@odds.unexplored(), 3, :up)} is unexplored {tried} (limited by {@effort.limits()})"
-  }
-}
 
 // Neighboring forks that are alike, whose faces from `turn` on are yet to be tried. They share
 // their arithmetic, which may be on numbers with thousands of digits.
@@ -116,17 +51,6 @@ spec fn are_named<T: Owned>(runs: [Finished<T>], names: [Sequence], tree: Tree) 
     and every at, name in names { tree.is_used(name) and tree.path(name) == runs[at].rolls }
 }
 
-// Whether each outcome that was seen has an example, which is one of the runs that ended with it.
-spec fn are_examples<T: Key + Copy + Owned>(
-  examples: Map<T, Sequence>,
-  tree: Tree,
-  runs: [Finished<T>],
-) -> Bool {
-  (every run in runs { examples.has(run.outcome) }) and every outcome, sequence in examples {
-    tree.is_used(sequence) and runs.has(Finished { rolls: tree.path(sequence), outcome })
-  }
-}
-
 internal fn explore<T: Key + Copy + Owned, E>(
   function: fn(edit Probe) -> T fails RunStopped | E,
   budget: Budget,
@@ -137,13 +61,13 @@ internal fn explore<T: Key + Copy + Owned, E>(
   search.try_all(function)
   search.check_examples(function)
 
-  Exploration {
-    odds: search.ledger.odds(),
-    effort: search.effort,
-    examples: take search.examples,
-    tree: take search.tree,
-    runs: search.runs,
-  }
+  Exploration.of(
+    search.ledger.odds(),
+    search.effort,
+    take search.examples,
+    take search.tree,
+    search.runs,
+  )
 }
 
 // How many of the first outcomes have their example run in a streak, and how long a streak is.
@@ -213,7 +137,7 @@ fn Search.try_batch<T: Key + Copy + Owned, E>(
   batch: Batch,
   function: fn(edit Probe) -> T fails RunStopped | E,
 ) -> Bool fails Unrepeatable | E {
-  model = @tree.fork(batch.from)
+  model = @tree.forks[batch.from]
   (first, end) = (batch.turn, model.die.end_of_tie(batch.turn))
   if end < model.die.turns() { @postpone(Batch { ..batch, turn: end }) }
 
@@ -324,7 +248,7 @@ fn Search.add_fork(edit self, sequence: Sequence, level: LevelId, take die: Die)
   proved require @has_level(sequence, level)
   claim @tree.extends(old @tree)
 
-  _ = @tree.add(sequence, level, die)
+  @tree.add(sequence, level, die)
 }
 
 // Opens a sequence for each of these turns, which are equally probable, on each of `count` forks

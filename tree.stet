@@ -1,8 +1,8 @@
 // The sequences of rolls that a search has reached. They share their beginnings, so each takes the
 // same room however long it is.
-import ./recorded_die { Die }
 import ./ledger { LevelId }
 import ./probe { Roll, roll_on }
+import ./recorded_die { Die }
 
 internal type ForkId = Size
 
@@ -56,18 +56,16 @@ internal fn Tree.use(edit self, sequence: Sequence) {
   }
 }
 
-internal fn Tree.add(edit self, reached_by: Sequence, level: LevelId, take die: Die) -> ForkId {
-  claim @extends(old self) and result == old @forks.size and @forks.size == result + 1
-  claim @paths[result] == (old self).path(reached_by) and @forks[result].level == level
+internal fn Tree.add(edit self, reached_by: Sequence, level: LevelId, take die: Die) {
+  claim @extends(old self) and @forks.size == old @forks.size + 1
+  claim @paths[old @forks.size] == (old self).path(reached_by)
+    and @forks[old @forks.size].level == level
 
   @use(reached_by)
   spec path = @path(reached_by)
   @forks.push(Fork { reached_by, level, die })
   @paths = proof_only(@paths + [path])
-  @forks.size - 1
 }
-
-internal fn Tree.fork(self, id: ForkId) -> Fork { @forks[id] }
 
 internal fn Tree.rolls(self, sequence: Sequence) -> List<Roll> {
   claim result == @path(sequence)
