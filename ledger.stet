@@ -6,6 +6,8 @@
 //
 // A weighted roll may have far more faces than the search will try, so its sequence isn't split. It
 // stays open, and the faces that are tried are carved out of it.
+part proofs/ledger_weights
+
 import big { Nat }
 import ./distribution { Odds, total, weight_in }
 import ./fraction { Fraction, divide_exactly }
@@ -71,11 +73,7 @@ internal fn Ledger.split(edit self, id: LevelId, sides: Int, count: Size = 1) ->
 
   // The new sequences share the old one's probability equally, and no other probability changes.
   claim @weight_at(result) * sides == @weight_at(id)
-  claim @is_scaled(old self, @growth(old self))
-  claim @open_weight() == (old self).open_weight() * @growth(old self)
-  claim every outcome: T {
-    @weight_of(outcome) == (old self).weight_of(outcome) * @growth(old self)
-  }
+  claim @has_same_probabilities(old self)
 
   level = @level_below(id, Ratio.of(Fraction(1, sides)))
   @move_open(id, level, sides, count)
@@ -86,11 +84,7 @@ internal fn Ledger.split(edit self, id: LevelId, sides: Int, count: Size = 1) ->
 // level, and returns their level. The rest of that sequence stays open.
 internal fn Ledger.carve(edit self, id: LevelId, part: Ratio, count: Size) -> LevelId {
   claim part.is_ratio(@weight_at(result), @weight_at(id))
-  claim @is_scaled(old self, @growth(old self))
-  claim @open_weight() == (old self).open_weight() * @growth(old self)
-  claim every outcome: T {
-    @weight_of(outcome) == (old self).weight_of(outcome) * @growth(old self)
-  }
+  claim @has_same_probabilities(old self)
 
   level = @level_below(id, if @should_reduce(id, part) { Ratio.of(part.reduced()) } else { part })
   @add_carved(level, count)
@@ -112,11 +106,7 @@ fn Ledger.should_reduce(self, parent: LevelId, part: Ratio) -> Bool {
 fn Ledger.level_below(edit self, parent: LevelId, part: Ratio) -> LevelId {
   claim parent < @levels.size and result < @levels.size
   claim part.is_ratio(@weight_at(result), @weight_at(parent))
-  claim @is_scaled(old self, @growth(old self))
-  claim @open_weight() == (old self).open_weight() * @growth(old self)
-  claim every outcome: T {
-    @weight_of(outcome) == (old self).weight_of(outcome) * @growth(old self)
-  }
+  claim @has_same_probabilities(old self)
 
   ways = @levels[parent].probability.ways.times(part.ways)
   spec (above, below) = (@levels[parent].ways(), @levels[parent].out_of())
@@ -142,11 +132,7 @@ fn Ledger.extend(edit self, id: LevelId, factor: Product) -> Product {
   proved require factor.value() > 0
   claim result.value() == @levels[id].out_of() * factor.value()
   claim is_multiple(@whole.value(), result.value())
-  claim identical(@levels, old @levels) and @is_scaled(old self, @growth(old self))
-  claim @open_weight() == (old self).open_weight() * @growth(old self)
-  claim every outcome: T {
-    @weight_of(outcome) == (old self).weight_of(outcome) * @growth(old self)
-  }
+  claim identical(@levels, old @levels) and @has_same_probabilities(old self)
 
   spec before = @whole.value()
   out_of = @whole.extend(@levels[id].probability.out_of, factor)
@@ -159,9 +145,7 @@ fn Ledger.add_level(edit self, take probability: Ratio) {
   proved require is_multiple(@whole.value(), probability.out_of.value())
   claim @levels.size == old @levels.size + 1
     and @levels[old @levels.size].probability == old probability
-  claim @whole.value() == (old @whole).value() and @is_scaled(old self, 1)
-  claim @open_weight() == (old self).open_weight()
-  claim every outcome: T { @weight_of(outcome) == (old self).weight_of(outcome) }
+  claim @has_same_weights(old self)
 
   @levels.push(Level { probability, open: 0 })
 }
@@ -169,18 +153,14 @@ fn Ledger.add_level(edit self, take probability: Ratio) {
 // Replaces each of `count` open sequences with `sides` that weigh the same in all.
 fn Ledger.move_open(edit self, from: LevelId, to: LevelId, sides: Int, count: Size) {
   proved require sides >= 1 and @weight_at(to) * sides == @weight_at(from)
-  claim @whole.value() == (old @whole).value() and @is_scaled(old self, 1)
-  claim @open_weight() == (old self).open_weight()
-  claim every outcome: T { @weight_of(outcome) == (old self).weight_of(outcome) }
+  claim @has_same_weights(old self)
 
   @levels[from].open -= count
   @levels[to].open += i128(sides) * count
 }
 
 fn Ledger.add_carved(edit self, id: LevelId, count: Size) {
-  claim @whole.value() == (old @whole).value() and @is_scaled(old self, 1)
-  claim @open_weight() == (old self).open_weight()
-  claim every outcome: T { @weight_of(outcome) == (old self).weight_of(outcome) }
+  claim @has_same_weights(old self)
 
   edit level = @levels[id]
   level.open += count
@@ -254,131 +234,4 @@ fn add_settled<T: Key + Copy + Owned>(
       Product.of(weight.plus(gained.to_nat()))
     }
   }
-}
-
-spec fn Level.ways(self) -> Int { @probability.ways.value() }
-spec fn Level.out_of(self) -> Int { @probability.out_of.value() }
-
-// The weight of each of a level's sequences, out of `whole`.
-spec fn Level.weight(self, whole: Int) -> Int { quotient(whole, @out_of()) * @ways() }
-
-// Whether each level's weight is a whole number.
-spec fn all_divide<T: Key + Copy + Owned>(levels: [Level<T>], whole: Int) -> Bool {
-  every level in levels { is_multiple(whole, level.out_of()) }
-}
-
-// The weight of all of a level's sequences together.
-spec fn level_weight<T: Key + Copy + Owned>(level: Level<T>, whole: Int) -> Int {
-  level.weight(whole) * (level.open - level.carved + level.settled.values().sum())
-}
-
-spec fn weight_of_all<T: Key + Copy + Owned>(levels: [Level<T>], whole: Int) -> Int {
-  levels.sum(level => level_weight(level, whole))
-}
-
-// The weight of the sequences that were settled with this outcome.
-internal spec fn Ledger.weight_of(self, outcome: T) -> Int {
-  credit_of_all(@levels, outcome, @whole.value())
-}
-
-// The weight of the sequences that are still open.
-internal spec fn Ledger.open_weight(self) -> Int { open_weight_of_all(@levels, @whole.value()) }
-
-// The weight of each of a level's sequences, or 0 if there's no such level.
-internal spec fn Ledger.weight_at(self, id: Int) -> Int {
-  if 0 <= id < @levels.size { @levels[id].weight(@whole.value()) } else { 0 }
-}
-
-// Whether each of a level's sequences has a probability of `ways` in `out_of`.
-internal spec fn Ledger.has_probability(self, id: Int, ways: Int, out_of: Int) -> Bool {
-  @weight_at(id) * out_of == @whole.value() * ways
-}
-
-// How many times larger the whole is than it was.
-internal spec fn Ledger.growth(self, earlier: Ledger<T>) -> Int {
-  @whole.value() / earlier.whole.value()
-}
-
-// Whether the whole and each earlier level have grown alike, so that their probabilities are the
-// same.
-internal spec fn Ledger.is_scaled(self, earlier: Ledger<T>, factor: Int) -> Bool {
-  @whole.value() == earlier.whole.value() * factor
-    and every id in 0..earlier.levels.size { @weight_at(id) == earlier.weight_at(id) * factor }
-}
-
-// The weight of those of a level's sequences that were settled with this outcome.
-spec fn credit<T: Key + Copy + Owned>(settled: Map<T, Size>, outcome: T, each: Int) -> Int {
-  each * (settled.get(outcome) else 0)
-}
-
-spec fn credit_of_all<T: Key + Copy + Owned>(levels: [Level<T>], outcome: T, whole: Int) -> Int {
-  levels.sum(level => credit(level.settled, outcome, level.weight(whole)))
-}
-
-spec fn open_weight_of_all<T: Key + Copy + Owned>(levels: [Level<T>], whole: Int) -> Int {
-  levels.sum(level => level.weight(whole) * (level.open - level.carved))
-}
-
-// When the whole grows, every weight grows with it.
-proof fn weights_scale<T: Key + Copy + Owned>(levels: [Level<T>], whole: Int, factor: Int) {
-  require whole > 0, factor > 0, all_divide(levels, whole)
-
-  spec grown = whole * factor
-  claim every level in levels { level.weight(grown) == level.weight(whole) * factor }
-  claim all_divide(levels, grown)
-  claim weight_of_all(levels, grown) == weight_of_all(levels, whole) * factor
-  claim open_weight_of_all(levels, grown) == open_weight_of_all(levels, whole) * factor
-  claim every outcome: T {
-    credit_of_all(levels, outcome, grown) == credit_of_all(levels, outcome, whole) * factor
-  }
-
-  prove every level in levels { level.weight(grown) == level.weight(whole) * factor }
-
-  sum_scaled(
-    levels,
-    factor,
-    level => level_weight(level, whole),
-    level => level_weight(level, grown),
-  )
-  sum_scaled(
-    levels,
-    factor,
-    level => level.weight(whole) * (level.open - level.carved),
-    level => level.weight(grown) * (level.open - level.carved),
-  )
-  prove every outcome: T {
-    credit_of_all(levels, outcome, grown) == credit_of_all(levels, outcome, whole) * factor
-  } by {
-    sum_scaled(
-      levels,
-      factor,
-      level => credit(level.settled, outcome, level.weight(whole)),
-      level => credit(level.settled, outcome, level.weight(grown)),
-    )
-  }
-}
-
-// Two weights are in the same ratio as their probabilities.
-proof fn weights_divide(whole: Int, upper: Int, lower: Int, ways: Int, out_of: Int, part: Ratio) {
-  require out_of > 0, upper * out_of == whole * ways
-  require lower * (out_of * part.out_of.value()) == whole * (ways * part.ways.value())
-  claim part.is_ratio(lower, upper)
-}
-
-// When the whole grows, a level keeps its probability.
-internal proof fn keeps_probability<T: Key + Copy + Owned>(
-  ledger: Ledger<T>,
-  earlier: Ledger<T>,
-  id: Int,
-  ways: Int,
-  out_of: Int,
-) {
-  require ways > 0, earlier.has_probability(id, ways, out_of)
-  require ledger.is_scaled(earlier, ledger.growth(earlier))
-  claim ledger.has_probability(id, ways, out_of)
-}
-
-proof fn level_is<T: Key + Copy + Owned>(ledger: Ledger<T>, id: Int) {
-  require 0 <= id < ledger.levels.size
-  claim ledger.has_probability(id, ledger.levels[id].ways(), ledger.levels[id].out_of())
 }
