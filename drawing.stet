@@ -2,7 +2,8 @@
 part of distribution
 
 // Worked out once, when odds are made. It holds no copy of the weights, which can be most of a
-// search's memory, and no Frozen, since odds couldn't then be a constant.
+// search's memory. It holds no Frozen either, so that it never keeps odds from being a constant.
+// Only weights that share a factor do that, as long_numbers.stet explains.
 type Summary {
   // The weight of all the outcomes before each block of them.
   starts: List<Nat>,

@@ -11,6 +11,7 @@ part proofs/ledger_weights
 import big { Nat }
 import ./distribution { Odds, total, weight_in }
 import ./fraction { Fraction, divide_exactly }
+import ./long_numbers { max_plain_limbs, plain_outcomes, should_reduce }
 import ./product { Product }
 import ./ratio { Ratio }
 import ./whole { Whole, is_multiple, quotient, quotient_is }
@@ -86,20 +87,10 @@ internal fn Ledger.carve(edit self, id: LevelId, part: Ratio, count: Size) -> Le
   claim part.is_ratio(@weight_at(result), @weight_at(id))
   claim @has_same_probabilities(old self)
 
-  level = @level_below(id, if @should_reduce(id, part) { Ratio.of(part.reduced()) } else { part })
+  is_reduced = should_reduce(part, @probability(id), @whole.number)
+  level = @level_below(id, if is_reduced { Ratio.of(part.reduced()) } else { part })
   @add_carved(level, count)
   level
-}
-
-// Until the whole has more bits than this, every face is put in lowest terms.
-const max_cheap_bits = 1_024
-
-// Reducing a long fraction is slow, and gives each face its own denominator to divide a long whole
-// by. But without it, common factors would pile up along a sequence of many rolls. So a face is
-// reduced once its sequence is long beside it, and the multiplication is about as slow anyway.
-fn Ledger.should_reduce(self, parent: LevelId, part: Ratio) -> Bool {
-  @whole.number.bit_length() <= max_cheap_bits
-    or @levels[parent].probability.out_of.bits() > 8 * part.out_of.bits() + 256
 }
 
 // Returns a level whose sequences have this part of the probability of those of `parent`.
@@ -167,10 +158,6 @@ fn Ledger.add_carved(edit self, id: LevelId, count: Size) {
   level.carved += count
 }
 
-// How many limbs of weights odds keep in one piece each. Those are quicker to use, and a constant
-// can hold them. Any further weights share their long factors.
-const max_plain_limbs = 1 << 20
-
 // Adds up the settled sequences by outcome. Those that are still open, less what was carved out of
 // them, are the unexplored remainder.
 internal fn Ledger.odds(self, plain_limbs: Size = max_plain_limbs) -> Odds<T> {
@@ -178,7 +165,7 @@ internal fn Ledger.odds(self, plain_limbs: Size = max_plain_limbs) -> Odds<T> {
   claim every outcome: T { result.weight_of(outcome) == @weight_of(outcome) }
 
   spec whole = @whole.value()
-  plain_outcomes = plain_limbs / @whole.number.limbs.size
+  plain_count = plain_outcomes(@whole.number, plain_limbs)
   var weights = Map<T, Product>(), open = Nat.zero(), carved = Nat.zero()
 
   // The weight of one way out of each denominator, for those that outcomes share.
@@ -202,8 +189,8 @@ internal fn Ledger.odds(self, plain_limbs: Size = max_plain_limbs) -> Odds<T> {
     each = unit.times(ways)
     prove each.value() == level.weight(whole)
     listed = weights.size
-    add_settled(edit weights, level.settled, each, plain_outcomes)
-    if weights.size > max(listed, plain_outcomes) { _ = units.get_or_insert(out_of, unit) }
+    add_settled(edit weights, level.settled, each, plain_count)
+    if weights.size > max(listed, plain_count) { _ = units.get_or_insert(out_of, unit) }
     if level.open > 0 { open = each.times_count(level.open).plus(open) }
     if level.carved > 0 { carved = each.times_count(level.carved).plus(carved) }
   }
@@ -216,7 +203,7 @@ fn add_settled<T: Key + Copy + Owned>(
   edit weights: Map<T, Product>,
   settled: Map<T, Size>,
   each: Product,
-  plain_outcomes: Int,
+  plain_count: Int,
 ) {
   claim total(weights) == total(old weights) + each.value() * settled.values().sum()
   claim every outcome: T {
@@ -226,7 +213,7 @@ fn add_settled<T: Key + Copy + Owned>(
 
   for outcome, count in settled {
     gained = each.times_count(count)
-    may_share = weights.size >= plain_outcomes
+    may_share = weights.size >= plain_count
     edit weight = weights.get_or_insert(outcome, Product.of(Nat.zero()))
     weight = if may_share and weight.is_zero() {
       gained

@@ -1,14 +1,11 @@
 // Long numbers that take little room, because many of them share one long factor.
 import big { Integer, Nat }
 import ./fraction { Fraction }
+import ./long_numbers { should_share }
 
 // The number `own` times `shared`. One number can be split in many ways, so `==` may tell equal
 // numbers apart. Use `compare`.
 pub type Product { internal readonly own: Nat, internal readonly shared: Frozen<Nat>? = none }
-
-// `times` shares a number that has more limbs than this. Each time that it does, it makes one more
-// long number, so a larger limit has fewer of those, and longer short ones.
-const max_own_limbs = 8
 
 // Keeps the number in one piece, which a constant can hold.
 internal fn Product.of(take number: Nat) -> Product {
@@ -32,6 +29,9 @@ internal fn Product.is_zero(self) -> Bool {
 // Returns how many bits the number has, or one more.
 internal fn Product.bits(self) -> Int { @own.bit_length() + (@shared?.bit_length() else 0) }
 
+const log_units_per_bit = 1 << 32
+const bits_per_limb = 64
+
 // Returns the logarithm in base 2, in units of 2^-32. It's off by less than 3 units.
 internal fn Product.log(self) -> i128 {
   log_of(@own) + if @shared is some(long) { log_of(long.value) } else { 0 }
@@ -45,8 +45,9 @@ fn log_of(number: Nat) -> i128 {
     [.., low, high] => (F64(high) + F64(low) / 18_446_744_073_709_551_616.0, number.limbs.size - 1)
   }
 
-  units = (leading.log2() * 4_294_967_296.0).to_int() else panic("a limb has at most 64 bits")
-  (i128(dropped) << 38) + units
+  units =
+    (leading.log2() * F64(log_units_per_bit)).to_int() else panic("a limb has at most 64 bits")
+  i128(dropped) * bits_per_limb * log_units_per_bit + units
 }
 
 // Returns this number plus `other`, in one piece.
@@ -81,7 +82,7 @@ internal fn Product.times_count(self, count: i128) -> Product {
 internal fn Product.shareable(take self) -> Product {
   claim result.value() == (old self).value()
 
-  if @own.limbs.size <= max_own_limbs { return self }
+  if not should_share(@own) { return self }
   Product { own: Nat.from_u64(1), shared: Frozen.of(@to_nat()) }
 }
 

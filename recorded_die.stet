@@ -2,7 +2,8 @@
 import big { Nat }
 import ./dice { are_weights, total_of }
 import ./distribution { Digest, Odds }
-import ./fraction { Fraction, divide_exactly }
+import ./fraction { Fraction }
+import ./long_numbers { without_common_factor }
 import ./product { Product }
 import ./ratio { Ratio }
 
@@ -48,28 +49,6 @@ fn Die.of_draw<T: Key + Copy + Owned>(odds: Odds<T>, digest: Digest) -> Die {
   drawn = Weights.drawn(digest, each)
   order = drawn.heaviest_first()
   Die.of(Weighted { weights: drawn, whole, order, is_unfinished: not odds.is_exact() })
-}
-
-// A draw's faces aren't reduced one by one, so this keeps needless factors from growing from stage
-// to stage. It leaves weights that share long factors, since dividing would multiply those out.
-fn without_common_factor(take weights: List<Product>, whole: Nat) -> (List<Product>, Nat) {
-  proved require whole.value() > 0
-  claim result.0.size == (old weights).size and result.1.value() > 0
-  claim every face, weight in result.0 {
-    weight.value() * whole.value() == (old weights)[face].value() * result.1.value()
-  }
-
-  if weights.any(weight => weight.shared is not none) { return (weights, whole) }
-  var common = copy whole
-  for weight in weights {
-    common = common.gcd(weight.own)
-    if common.to_u64() == 1 { return (weights, whole) }
-  }
-
-  (
-    weights.map(weight => Product.of(divide_exactly(weight.own, common))),
-    divide_exactly(whole, common),
-  )
 }
 
 internal fn Die.is_plain(self) -> Bool { @plain_sides > 0 }

@@ -1,6 +1,7 @@
 // The common denominator of all the probabilities in a search.
 import big { Nat }
 import ./fraction { Fraction, divide_exactly }
+import ./long_numbers { should_grow_least }
 import ./product { Product }
 
 // `products` has each denominator that's known to divide the number, by the two that it was made
@@ -30,8 +31,7 @@ internal fn Whole.extend(edit self, divisor: Product, factor: Product) -> Produc
   wanted = factor.to_nat()
   missing = Fraction.of(divide_exactly(@number, divisor.to_nat()), wanted).denominator
   if missing.to_u64() != 1 {
-    // A short whole is the die for a real draw, so growing it less would change what a seed draws.
-    @number = @number.mul(if @number.to_u64() is not none { wanted } else { missing })
+    @number = @number.mul(if should_grow_least(@number) { missing } else { wanted })
   }
 
   product = divisor.times(factor)
