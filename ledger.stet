@@ -10,11 +10,12 @@ part proofs/ledger_weights
 
 import big { Nat }
 import ./distribution { Odds, total, weight_in }
-import ./fraction { Fraction, divide_exactly }
-import ./long_numbers { max_plain_limbs, plain_outcomes, should_reduce }
+import ./fraction { Fraction }
+import ./long_numbers { max_plain_limbs, should_reduce }
 import ./product { Product }
 import ./ratio { Ratio }
-import ./whole { Whole, is_multiple, quotient, quotient_is }
+import ./tally { Tally, credit }
+import ./whole { Whole, is_multiple, quotient }
 
 // Each of a level's sequences has this probability. Its weight out of the ledger's whole is only
 // worked out at the end, since the whole can grow thousands of times.
@@ -165,60 +166,25 @@ internal fn Ledger.odds(self, plain_limbs: Size = max_plain_limbs) -> Odds<T> {
   claim every outcome: T { result.weight_of(outcome) == @weight_of(outcome) }
 
   spec whole = @whole.value()
-  plain_count = plain_outcomes(@whole.number, plain_limbs)
-  var weights = Map<T, Product>(), open = Nat.zero(), carved = Nat.zero()
-
-  // The weight of one way out of each denominator, for those that outcomes share.
-  var units = Map<Product, Product>()
+  var tally = Tally<T>.new(@whole.number, plain_limbs), open = Nat.zero(), carved = Nat.zero()
   for at, level in @levels {
+    invariant tally.whole.value() == whole
     invariant open.value() - carved.value() == open_weight_of_all(@levels[..at], whole)
-    invariant total(weights) + open.value() - carved.value() == weight_of_all(@levels[..at], whole)
+    invariant total(tally.weights) + open.value() - carved.value()
+      == weight_of_all(@levels[..at], whole)
     invariant every outcome: T {
-      weight_in(weights, outcome) == credit_of_all(@levels[..at], outcome, whole)
+      weight_in(tally.weights, outcome) == credit_of_all(@levels[..at], outcome, whole)
     }
-
-    invariant every parts, unit in units { unit.value() * parts.value() == whole }
 
     // Its sequences all went on to other levels.
     if level.settled.is_empty() and level.open == level.carved { continue }
 
-    (ways, out_of) = (level.probability.ways, level.probability.out_of)
-    unit =
-      units.get(out_of) else Product.of(divide_exactly(@whole.number, out_of.to_nat())).shareable()
-    proof quotient_is(whole, out_of.value(), unit.value())
-    each = unit.times(ways)
+    each = tally.add(level.settled, level.probability)
     prove each.value() == level.weight(whole)
-    listed = weights.size
-    add_settled(edit weights, level.settled, each, plain_count)
-    if weights.size > max(listed, plain_count) { _ = units.get_or_insert(out_of, unit) }
     if level.open > 0 { open = each.times_count(level.open).plus(open) }
     if level.carved > 0 { carved = each.times_count(level.carved).plus(carved) }
   }
 
   remainder = open.checked_sub(carved) else panic("no more is carved out than was open")
-  Odds.of_weights(weights, remainder, @whole.number)
-}
-
-fn add_settled<T: Key + Copy + Owned>(
-  edit weights: Map<T, Product>,
-  settled: Map<T, Size>,
-  each: Product,
-  plain_count: Int,
-) {
-  claim total(weights) == total(old weights) + each.value() * settled.values().sum()
-  claim every outcome: T {
-    weight_in(weights, outcome)
-      == weight_in(old weights, outcome) + credit(settled, outcome, each.value())
-  }
-
-  for outcome, count in settled {
-    gained = each.times_count(count)
-    may_share = weights.size >= plain_count
-    edit weight = weights.get_or_insert(outcome, Product.of(Nat.zero()))
-    weight = if may_share and weight.is_zero() {
-      gained
-    } else {
-      Product.of(weight.plus(gained.to_nat()))
-    }
-  }
+  tally.into_odds(remainder)
 }

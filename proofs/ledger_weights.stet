@@ -67,11 +67,6 @@ internal spec fn Ledger.has_same_probabilities(self, earlier: Ledger<T>) -> Bool
 // Whether no probability has changed, and nor has the whole.
 spec fn Ledger.has_same_weights(self, earlier: Ledger<T>) -> Bool { @is_all_scaled(earlier, 1) }
 
-// The weight of those of a level's sequences that were settled with this outcome.
-spec fn credit<T: Key + Copy + Owned>(settled: Map<T, Size>, outcome: T, each: Int) -> Int {
-  each * (settled.get(outcome) else 0)
-}
-
 spec fn credit_of_all<T: Key + Copy + Owned>(levels: [Level<T>], outcome: T, whole: Int) -> Int {
   levels.sum(level => credit(level.settled, outcome, level.weight(whole)))
 }
