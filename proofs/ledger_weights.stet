@@ -51,21 +51,20 @@ internal spec fn Ledger.is_scaled(self, earlier: Ledger<T>, factor: Int) -> Bool
     and every id in 0..earlier.levels.size { @weight_at(id) == earlier.weight_at(id) * factor }
 }
 
-// Whether every weight has grown by this factor: the whole's, each earlier level's, each outcome's
-// and that of the open sequences.
-internal spec fn Ledger.is_all_scaled(self, earlier: Ledger<T>, factor: Int) -> Bool {
+// Whether no probability has changed, though the whole may have grown.
+internal spec fn Ledger.has_same_probabilities(self, earlier: Ledger<T>) -> Bool {
+  factor = @growth(earlier)
   @is_scaled(earlier, factor)
     and @open_weight() == earlier.open_weight() * factor
     and every outcome: T { @weight_of(outcome) == earlier.weight_of(outcome) * factor }
 }
 
-// Whether no probability has changed, though the whole may have grown.
-internal spec fn Ledger.has_same_probabilities(self, earlier: Ledger<T>) -> Bool {
-  @is_all_scaled(earlier, @growth(earlier))
-}
-
 // Whether no probability has changed, and nor has the whole.
-spec fn Ledger.has_same_weights(self, earlier: Ledger<T>) -> Bool { @is_all_scaled(earlier, 1) }
+spec fn Ledger.has_same_weights(self, earlier: Ledger<T>) -> Bool {
+  @is_scaled(earlier, 1)
+    and @open_weight() == earlier.open_weight()
+    and every outcome: T { @weight_of(outcome) == earlier.weight_of(outcome) }
+}
 
 spec fn credit_of_all<T: Key + Copy + Owned>(levels: [Level<T>], outcome: T, whole: Int) -> Int {
   levels.sum(level => credit(level.settled, outcome, level.weight(whole)))
