@@ -102,7 +102,7 @@ Stages help when many sequences lead to the same outcome. Each draw is independe
 ## What's proved
 **A search**
 - The outcomes' probabilities and the unexplored remainder add up to exactly one, with any mix of rolls.
-- The true probability lies within the bounds, whatever the budget, for any function that does on the rolls that were tried what it was seen to do. That holds through any number of stages and conditions. A loop is unrolled to any depth, and the step from there to its limit isn't part of the proof.
+- The true probability lies within the bounds, whatever the budget, for any function that does on the rolls that were tried what it was seen to do. Each further stage or condition is proved to keep that true. A loop is unrolled to any depth, and the step from there to its limit isn't part of the proof.
 - A run is only counted once the function has been run again on the same rolls, and has returned the same outcome. An outcome's example is the rolls of such a run.
 
 **A verdict**
@@ -128,7 +128,7 @@ The proofs cover calls that return, and assume the claims of `big`, `random` and
 - The order of a search, its budget and how far it gets are compared run for run with a plain search, on generated functions that loop and draw from earlier stages. That also covers an example being the most probable one, and the few lines that call your function and pass on its outcome.
 - Generated functions that misbehave, fail or catch failures show that a search notices an unrepeatable one, accuses no other, and can stop a run.
 - Real dice are tested with totals that are too large for an Int, and their odds are found to within 1e-23.
-- Plain tests cover `replay`, `orderings`, which targets `Odds.exactly` refuses, how a condition is asked and fails, the order of differences, lowest terms, `Fraction.to_float` and all printed text.
+- Other tests cover `replay`, `orderings`, which targets `Odds.exactly` refuses, how a condition is asked and fails, the order of differences, lowest terms, `Fraction.to_float` and all printed text.
 - Scripts in test/ hold large searches to limits of time and memory.
 
 To run the proofs and the tests, use `stet prove --thorough` and `stet test --thorough --scripts`. NOTES.md has the finer rules, and AGENTS.md has a map of the code.

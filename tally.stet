@@ -54,6 +54,8 @@ fn Tally.unit_for(self, out_of: Product) -> Product {
   claim result.value() == quotient(@whole.value(), out_of.value())
 
   unit = @units.get(out_of) else Product.of(divide_exactly(@whole, out_of.to_nat())).shareable()
+
+  // `quotient` is opaque, and this is why an exact division gives it.
   proof quotient_is(@whole.value(), out_of.value(), unit.value())
   unit
 }
