@@ -91,7 +91,7 @@ Stages help when many sequences lead to the same outcome. Each draw is independe
 
 ## Limits
 **Very long fractions can take minutes or gigabytes.** Long sequences, many stages and many different dice make fractions with thousands of digits. A search copes with most of those. Drawing three winners from 99 holders, where number n has n³ tickets, takes 13 s and 800 MB with its report. But watch for these:
-- Each run starts from the first roll. Counting the failures among 1,000 parts that each have their own chance takes about a minute and 400 MB.
+- Each run starts from the first roll. Counting the failures among 1,000 parts that each have their own chance takes about a minute and 500 MB.
 - A report has to reduce each outcome's bounds, so ask for just the bounds that you need. Counting the tries until `dice.chance_of(1, 1_000)`, with `max_rolls: 10_000`, takes 9 s, and its report takes 3 minutes. With 120 holders, the raffle runs out of budget, and its 986,658 outcomes take 8 ms each, so a report would take hours.
 - An outcome that adds up different denominators is as long as all of the search's put together. If the raffle of 99 holders returns its winners sorted, it takes 20 s and 1.5 GB, and larger weights take more.
 
